@@ -1,0 +1,15 @@
+# Notes
+
+## Open questions
+- **Mirror images, and cis and trans forms.** Authors enter only atoms and bonds, so these get one code and count as duplicates. Should the catalog tell them apart?
+- **Benzene rings.** The two ways of drawing the double bonds of a ring such as o-xylene's get two codes, because the old reader has to recover exactly the bonds that were entered. Should they count as duplicates?
+- **Sticks.** The spec doesn't describe the kit. A double bond is taken to need two sticks and a triple bond three, all of one kind.
+- **Loose pieces.** A molecule whose atoms aren't all joined is refused, since that's usually a forgotten bond. So a salt can't be entered as separate ions.
+
+## Rules that must always hold
+1. Renumbering a molecule's atoms never changes its code.
+2. The old reader recovers exactly the same atoms and bonds from every new code.
+3. Molecules with different connections are never treated as duplicates, even if their atom counts are equal.
+4. A molecule that's entered twice is always reported as a duplicate.
+5. A card lists exactly the balls and sticks that its model needs.
+6. A mistake in an entry is reported, and never turned into some other molecule.
