@@ -1,0 +1,24 @@
+fn single(first: Size, second: Size) -> Bond { Bond { first, second, kind: :single } }
+
+test "a bond can be given from either end" {
+  water = Molecule(["O", "H", "H"], [single(0, 1), single(2, 0)])
+  expect water.bond_between(1, 0) == :single and water.bond_between(0, 2) == :single
+  expect water.bond_between(1, 2) is none
+  expect water.neighbors().map(around => around.map(neighbor => neighbor.atom))
+    == [[1, 2], [0], [0]]
+}
+
+test "a lone atom is a molecule" { expect Molecule(["He"], []).atoms == ["He"] }
+
+test "each flaw is refused" {
+  expect Molecule([], []) fails :no_atoms
+  expect Molecule(["H", "H"], [single(2, 0)]) fails :unknown_atom(2)
+  expect Molecule(["H", "H"], [single(1, 1)]) fails :bonded_to_itself(1)
+  expect Molecule(["O", "O"], [single(0, 1), single(1, 0)]) fails :bonded_twice(0, 1)
+  expect Molecule(["H", "H", "H", "H"], [single(0, 1), single(2, 3)]) fails :loose_atom(2)
+}
+
+test "a symbol is a capital and then small letters" {
+  expect is_symbol(each("C", "Cl", "R"))
+  expect not is_symbol(each("", "c", "CL", "C1", "É"))
+}
