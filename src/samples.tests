@@ -1,0 +1,62 @@
+// Molecules for the tests.
+import random
+import ./molecule { Bond, BondKind, Element, Molecule }
+
+pub fn bonds_of(molecule: Molecule) -> List<Bond> {
+  molecule.bonds.map((pair, kind) => Bond { first: pair.0, second: pair.1, kind })
+}
+
+// Makes a molecule of up to `max_atoms` atoms. Half of them have only carbon, and half only single
+// bonds, so that many atoms look alike.
+pub fn random_molecule(seed: Int, max_atoms: Int) -> Molecule {
+  var rng = random.new(seed)
+  symbols: List<Element> = ["C", "H", "Cl"]
+  symbol_count = if rng.chance(0.5) { 1 } else { 3 }
+  kind_count = if rng.chance(0.5) { 1 } else { 3 }
+  size = rng.between(1, max_atoms)
+
+  var atoms = List<Element>(), pairs = Set<(Size, Size)>(), bonds = List<Bond>()
+  for atom in 0..size {
+    atoms.push(symbols[rng.below(symbol_count)])
+    if atom > 0 { pairs.add((rng.below(atom), atom)) }
+  }
+
+  for _ in 0..rng.below(if rng.chance(0.7) { size } else { size * size }) {
+    (first, second) = (rng.below(size), rng.below(size))
+    if first < second { pairs.add((first, second)) }
+  }
+
+  for (first, second) in pairs {
+    bonds.push(Bond { first, second, kind: BondKind.all[rng.below(kind_count)] })
+  }
+
+  shuffled(Molecule(atoms, bonds), seed)
+}
+
+// Gives the atoms new numbers, and lists the bonds in another order.
+pub fn shuffled(molecule: Molecule, seed: Int) -> Molecule {
+  var rng = random.new(seed)
+  var numbers = List.filled_by(molecule.atoms.size, atom => Size(atom))
+  rng.shuffle(edit numbers)
+
+  var atoms = copy molecule.atoms
+  for atom, element in molecule.atoms { atoms[numbers[atom]] = element }
+  var bonds = bonds_of(molecule).map(bond => {
+    Bond { first: numbers[bond.first], second: numbers[bond.second], kind: bond.kind }
+  })
+
+  rng.shuffle(edit bonds)
+  Molecule(atoms, bonds)
+}
+
+// Makes a molecule of carbon, with a single bond wherever `is_bonded(low, high)` says so.
+pub fn carbon_cage(size: Size, is_bonded: fn(Int, Int) -> Bool) -> Molecule {
+  var bonds = List<Bond>()
+  for second in 0..size {
+    for first in 0..second {
+      if is_bonded(first, second) { bonds.push(Bond { first, second, kind: :single }) }
+    }
+  }
+
+  Molecule(List.filled(size, Element("C")), bonds)
+}
