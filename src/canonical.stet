@@ -3,6 +3,10 @@
 // Atoms in rings can share a rank and yet not be interchangeable, so each way of resolving their
 // ties is tried, and the least code wins. Any tie that's left after that is between identical
 // branches with no rings, such as a carbon's hydrogens, which read the same in any order.
+//
+// Choices that a symmetry of the molecule shows to be repeats are skipped, as in McKay's "Practical
+// Graph Isomorphism". Otherwise each ring that can be flipped would double the work.
+import graph { UnionFind }
 import ./molecule { Molecule, Neighbor }
 import ./ranking
 import ./writer { Spelling }
@@ -10,18 +14,80 @@ import ./writer { Spelling }
 pub fn spell(molecule: Molecule) -> Spelling {
   neighbors = molecule.neighbors()
   core = core_atoms(neighbors)
-  var best: Spelling? = none
-  var waiting: List<List<Size>> = [ranking.rank_atoms(molecule, neighbors)]
-  while waiting.pop() is some(ranks) {
+  var search = Search {}, ranks = ranking.rank_atoms(molecule, neighbors)
+  loop {
     tied = first_tie(ranks, core)
-    for atom in tied { waiting.push(ranking.promote(atom, ranks, neighbors)) }
-    if not tied.is_empty() { continue }
+    if tied.is_empty() {
+      search.record(writer.spell(molecule, ranks), ranks)
+      if not search.advance() { break }
+    } else {
+      search.ties.push(Tie { ranks, atoms: tied })
+    }
 
-    spelling = writer.spell(molecule, ranks)
-    if best is not some(least) or is_before(spelling.code, least.code) { best = spelling }
+    tie = search.ties[search.ties.size - 1]
+    ranks = ranking.promote(tie.chosen(), tie.ranks, neighbors)
   }
 
-  best else panic("every search ends in a spelling")
+  search.best else panic("a search only ends after it has recorded a spelling")
+}
+
+// A tie whose atoms are being promoted in turn, in ascending order.
+type Tie {
+  ranks: List<Size>,
+  atoms: List<Size>,
+  turn: Size = 0,
+
+  // Atoms that a symmetry exchanges without moving those that earlier ties have chosen. They lead
+  // to the same codes, so only the first of each set has to be tried.
+  alike: UnionFind = UnionFind.new(),
+}
+
+fn Tie.chosen(self) -> Size { @atoms[@turn] }
+
+// A set's root is its lowest atom, which has had its turn before the others.
+fn Tie.is_repeat(edit self) -> Bool { @alike.find(@chosen()) != @chosen() }
+
+type Search {
+  ties: List<Tie> = [],  // Each arose from the choices in those before it.
+  best: Spelling? = none,
+
+  // The order of the atoms for each result so far, which is a code and the ranks along it.
+  orders: Map<(Text, List<Size>), List<Size>> = Map(),
+}
+
+fn Search.record(edit self, spelling: Spelling, ranks: [Size]) {
+  outcome = (spelling.code, spelling.order.map(atom => ranks[atom]))
+  if @orders.get(outcome) is some(earlier) {
+    // Two orders that give one code show a symmetry, which takes each atom to its image.
+    var images = List.filled(ranks.size, Size(0))
+    for position, atom in earlier { images[atom] = spelling.order[position] }
+    @apply_symmetry(images)
+    return
+  }
+
+  @orders[outcome] = spelling.order
+  if @best is not some(least) or is_before(spelling.code, least.code) { @best = spelling }
+}
+
+// The symmetry takes the choices that led to an earlier result to the current ones. So the first
+// current choice that it moves repeats one that's finished, and the ties below that are dropped.
+fn Search.apply_symmetry(edit self, images: [Size]) {
+  for depth in 0..@ties.size {
+    edit tie = @ties[depth]
+    for atom in copy tie.atoms { _ = tie.alike.union(atom, images[atom]) }
+    if images[tie.chosen()] != tie.chosen() { return @ties.truncate(depth + 1) }
+  }
+}
+
+// Moves to the next choice that may lead to a new code, or returns false if there's none.
+fn Search.advance(edit self) -> Bool {
+  while not @ties.is_empty() {
+    edit tie = @ties[@ties.size - 1]
+    tie.turn += 1
+    if tie.turn == tie.atoms.size { _ = @ties.pop() } else if not tie.is_repeat() { return true }
+  }
+
+  false
 }
 
 fn is_before(code: Str, other: Str) -> Bool { (code.size, code) < (other.size, other) }

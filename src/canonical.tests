@@ -1,4 +1,5 @@
-import ./molecule { Bond, BondKind, Element }
+import random
+import ./molecule { Bond, Element }
 import ./old_module { read_molecule }
 import ./samples { bonds_of, carbon_cage, random_molecule, shuffled }
 
@@ -22,7 +23,9 @@ fn expect_one_code(molecule: Molecule, tries: Int) {
   for seed in 0..tries { expect spell(shuffled(molecule, seed)).code == code }
 }
 
-test "renumbering never changes a code" (seed: Int) { expect_one_code(random_molecule(seed, 7), 5) }
+test "renumbering never changes a code" (seed: Int) {
+  expect_one_code(random_molecule(seed, 14), 5)
+}
 
 // Every atom has three bonds, so all of them share a rank, though they aren't all alike.
 table Cage | code: Str {
@@ -70,9 +73,75 @@ fn expect_counts(max_bonds: Int, counts: [Int]) {
 }
 
 test "there are as many codes as connected graphs (OEIS A001349)" {
-  expect_counts(6, [1, 2, 6, 21, 112])
+  expect_counts(6, [1, 2, 6, 21, 112, 853])
 }
 
 test "there are as many codes without rings as trees (OEIS A000055)" {
   expect_counts(1, [1, 1, 2, 3, 6, 11, 23, 47, 106])
+}
+
+// Tries every way to resolve every tie, whether or not it's in a ring, and skips none.
+fn every_code(molecule: Molecule, ranks: [Size], core: [Size]) -> List<Text> {
+  var tied = first_tie(ranks, core)
+  if tied.is_empty() {
+    tied = first_tie(ranks, List.filled_by(ranks.size, atom => Size(atom)))
+  }
+
+  if tied.is_empty() { return [writer.spell(molecule, ranks).code] }
+  tied.flat_map(
+    atom => every_code(molecule, ranking.promote(atom, ranks, molecule.neighbors()), core)
+  )
+}
+
+fn expect_least_code(molecule: Molecule) {
+  neighbors = molecule.neighbors()
+  codes = every_code(molecule, ranking.rank_atoms(molecule, neighbors), core_atoms(neighbors))
+  code = spell(molecule).code
+  expect codes.has(code) and not codes.any(other => is_before(other, code))
+}
+
+test "skipping repeats loses no code" (seed: Int) { expect_least_code(random_molecule(seed, 6)) }
+
+// An atom that's bonded to all the atoms of some rings. Those all share a rank, whatever the size
+// of their ring.
+fn sandwich(ring_sizes: [Int]) -> Molecule {
+  var pairs = Set<(Int, Int)>(), start = 1
+  for size in ring_sizes {
+    for atom in start + 1..start + size { pairs.add((atom - 1, atom)) }
+    pairs.add((start, start + size - 1))
+    start += size
+  }
+
+  carbon_cage(start, (low, high) => low == 0 or pairs.has((low, high)))
+}
+
+test "symmetries and false ties together" {
+  expect_least_code(shuffled(sandwich([3, 3, 4]), each(0..2)))
+  expect_one_code(sandwich([3, 3, 4, 6]), 4)
+  expect spell(sandwich([3, 3])).code != spell(sandwich([6])).code
+}
+
+// These two look the same from every atom, and even after one atom has been promoted.
+test "the Shrikhande graph and the 4 by 4 rook's graph each have their own code" {
+  steps = [(0, 1), (0, 3), (1, 0), (3, 0), (1, 1), (3, 3)]
+  shrikhande =
+    carbon_cage(16, (low, high) => { steps.has((high / 4 - low / 4, (high - low).floor_mod(4))) })
+
+  rook = carbon_cage(16, (low, high) => low / 4 == high / 4 or low % 4 == high % 4)
+  expect shrikhande.bonds.size == 48 and rook.bonds.size == 48
+  expect spell(shrikhande).code != spell(rook).code
+  expect_one_code(shrikhande, 10)
+  expect_one_code(rook, 10)
+}
+
+test "renumbering doesn't change the code of a ring with regular cross-links" (seed: Int) {
+  var rng = random.new(seed)
+  (size, reach) = (rng.between(4, 14), rng.between(2, 7))
+  cage = carbon_cage(size, (low, high) => [1, size - 1, reach, size - reach].has(high - low))
+  expect_one_code(cage, 3)
+}
+
+test "a molecule with billions of symmetries is spelled quickly" {
+  expect_one_code(read_molecule("C[C1CC1]".repeat(32) + "N"), 1)
+  expect_one_code(carbon_cage(13, (_, _) => true), 1)
 }
