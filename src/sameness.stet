@@ -1,0 +1,41 @@
+// What it means for two molecules to be the same, and a check of it.
+import ./molecule { Molecule }
+
+// Atom i of `renumbered` is atom `sources[i]` of `original`. Each atom is used once and keeps its
+// element, and any two atoms have the same bond in both molecules, or none in both.
+pub spec fn is_renumbering(original: Molecule, renumbered: Molecule, sources: [Size]) -> Bool {
+  size = original.atoms.size
+  renumbered.atoms.size == size
+    and sources.size == size
+    and every i in 0..size {
+      sources[i] < size and renumbered.atoms[i] == original.atoms[sources[i]]
+    }
+    and every i in 0..size {
+      every j in 0..size {
+        (i == j or sources[i] != sources[j])
+          and renumbered.bond_between(i, j) == original.bond_between(sources[i], sources[j])
+      }
+    }
+}
+
+pub fn check_renumbering(original: Molecule, renumbered: Molecule, sources: [Size]) -> Bool {
+  claim if result { is_renumbering(original, renumbered, sources) }
+
+  size = original.atoms.size
+  if renumbered.atoms.size != size or sources.size != size { return false }
+  if sources.any(source => source >= size) { return false }
+
+  var targets = List.filled(size, Size(0))
+  for atom, source in sources { targets[source] = atom }
+  for atom, source in sources {
+    if targets[source] != atom or renumbered.atoms[atom] != original.atoms[source] { return false }
+  }
+
+  keeps_bonds(renumbered, original, sources) and keeps_bonds(original, renumbered, targets)
+}
+
+fn keeps_bonds(from: Molecule, to: Molecule, images: [Size]) -> Bool {
+  require images.size == from.atoms.size
+
+  from.bonds.all((pair, kind) => to.bond_between(images[pair.0], images[pair.1]) == kind)
+}
