@@ -1,0 +1,84 @@
+// Reads the molecules that authors enter, such as:
+//
+//   molecule formaldehyde
+//   atoms C O H H
+//   bonds 1=2 1-3 1-4
+import ./molecule { Bond, BondKind, Element, Molecule }
+
+pub data Entry { name: Text, line_number: Int, molecule: Molecule }
+pub data Mistake { line_number: Int, reason: Text }
+
+// An entry whose lines are still being read.
+type Draft { name: Text, line_number: Int, atoms: List<Element> = [], bonds: List<Bond> = [] }
+
+pub fn parse(input: [u8]) -> List<Entry> {
+  var entries = List<Entry>(), draft: Draft? = none, line_number = 0
+  for bytes in (input.strip_prefix("\u{feff}") else input).split('\n') {
+    line_number += 1
+    line = bytes.trim().utf8() else fail Mistake { line_number, reason: "the line isn't UTF-8" }
+
+    // Only a whole line can be a comment, since # is also a triple bond.
+    if line.is_empty() or line.starts_with("#") { continue }
+
+    keyword = line.words().first() else panic("a line that isn't blank has a word")
+    rest = line[keyword.size..].trim()
+    if keyword == "molecule" {
+      if draft is some(previous) { entries.push(previous.finish()) }
+      if rest.is_empty() {
+        fail Mistake { line_number, reason: "the molecule has no name" }
+      }
+
+      draft = Draft { name: rest, line_number }
+    } else if edit draft is some(current) {
+      current.add_line(keyword, rest, line_number)
+    } else {
+      fail Mistake { line_number, reason: "expected molecule and a name, but found {keyword}" }
+    }
+  }
+
+  if draft is some(last) { entries.push(last.finish()) }
+  entries
+}
+
+fn Draft.add_line(edit self, keyword: Str, rest: Str, line_number: Int) {
+  match keyword {
+    "atoms" => for word in rest.words() {
+      reason = "{word} isn't a symbol such as C or Cl"
+      @atoms.push(Element.of(word) else fail Mistake { line_number, reason })
+    }
+    "bonds" => for word in rest.words() {
+      reason = "{word} isn't a bond such as 1-2, 1=2 or 1#2"
+      @bonds.push(parse_bond(word) else fail Mistake { line_number, reason })
+    }
+    else => fail Mistake {
+      line_number,
+      reason: "expected molecule, atoms or bonds, but found {keyword}",
+    }
+  }
+}
+
+fn Draft.finish(self) -> Entry {
+  molecule = Molecule(@atoms, @bonds) catch flaw {
+    fail Mistake { line_number: @line_number, reason: "{@name}: {flaw}" }
+  }
+
+  Entry { name: @name, line_number: @line_number, molecule }
+}
+
+table entered_sign(kind: BondKind) -> Str {
+  :single => "-"
+  :double => "="
+  :triple => "#"
+}
+
+fn parse_bond(word: Str) -> Bond? {
+  for kind in BondKind.all {
+    (first, some(second)) = word.cut_text(entered_sign(kind)) else continue
+    return Bond { first: try parse_atom(first), second: try parse_atom(second), kind }
+  }
+
+  none
+}
+
+// Authors number atoms from 1.
+fn parse_atom(digits: Str) -> Size? { Size.of((try digits.parse_digits(10)) - 1) }

@@ -1,0 +1,67 @@
+import ./old_module { read_molecule }
+import ./samples { bonds_of, random_molecule }
+
+test "entries can have comments, and spread their atoms and bonds over lines" {
+  input = """
+    # Week 1
+    molecule hydrogen cyanide
+      atoms H C
+      bonds 2#3
+      atoms N
+      bonds 2-1
+
+    molecule\thelium
+    atoms He
+    """
+
+  expect parse(input) == [
+    Entry { name: "hydrogen cyanide", line_number: 2, molecule: read_molecule("HC#N") },
+    Entry { name: "helium", line_number: 8, molecule: read_molecule("He") },
+  ]
+}
+
+test "a file from Windows is read" {
+  expect parse("\u{feff}molecule oxygen\r\natoms O O\r\nbonds 1=2\r\n")
+    == [Entry { name: "oxygen", line_number: 1, molecule: read_molecule("O=O") }]
+}
+
+test "any molecule is read as it was entered" (seed: Int) {
+  molecule = random_molecule(seed, 15)
+  bonds = bonds_of(molecule).map(bond => {
+    "{bond.first + 1}{["-", "=", "#"][Int(bond.kind)]}{bond.second + 1}"
+  })
+
+  expect parse("molecule x\natoms {molecule.atoms.join(" ")}\nbonds {bonds.join(" ")}")
+    == [Entry { name: "x", line_number: 1, molecule }]
+}
+
+fn mistake_in(input: Str) -> Text {
+  _ = parse(input) catch e { return "{e.line_number}: {e.reason}" }
+  "none"
+}
+
+test mistake_in {
+  ""                                     => "none"
+  "atoms C"                              => "1: expected molecule and a name, but found atoms"
+  "molecule"                             => "1: the molecule has no name"
+  "molecule x\nmolecule y\natoms C"      => "1: x: it has no atoms"
+  "molecule x\natom C"                   => "2: expected molecule, atoms or bonds, but found atom"
+  "molecule x\natoms H CL"               => "2: CL isn't a symbol such as C or Cl"
+  "molecule x\natoms H H"                => "1: x: no bonds lead from atom 1 to atom 2"
+  "molecule x\natoms H H\nbonds 1-3"     => "1: x: a bond names atom 3, but there's no such atom"
+  "molecule x\natoms H H\nbonds 2-2"     => "1: x: atom 2 is bonded to itself"
+  "molecule x\natoms H H\nbonds 1-2 2=1" => "1: x: the bond between atoms 1 and 2 is given twice"
+}
+
+test "a bond is two numbers from 1 up, with one sign between them" {
+  word =
+    each("1", "1-", "-2", "0-1", "1--2", "1-+2", "1-2-3", "1=2-3", "C-H", "1-99999999999999999999")
+  expect mistake_in("molecule x\nbonds {word}") == "2: {word} isn't a bond such as 1-2, 1=2 or 1#2"
+}
+
+test "bytes that aren't text are refused" {
+  expect parse(concat(["\nmolecule ", [0xff]])) fails Mistake {
+    line_number: 2,
+    reason: "the line isn't UTF-8",
+  }
+}
