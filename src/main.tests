@@ -13,14 +13,27 @@ test "each molecule gets a card" with scenarios {
   stdout = """
     water (line 1)
       code    HOH
+      balls   2 H, 1 O
+      sticks  2, for 2 single bonds
 
     formaldehyde (line 4)
       code    HC[H]=O
+      balls   1 C, 2 H, 1 O
+      sticks  4, for 2 single bonds and 1 double bond
 
     """
 
   with_tool(() => {
     expect run_command("", input: input) == CommandResult { stdout }
+  })
+}
+
+test "balls are listed in one order, and a lone atom needs no sticks" with scenarios {
+  input = "molecule x\natoms Cl H Br C F\nbonds 4-1 4-2 4-3 4-5\nmolecule helium\natoms He"
+  with_tool(() => {
+    stdout = run_command("", input: input).stdout
+    expect stdout.contains("  balls   1 C, 1 H, 1 Br, 1 Cl, 1 F\n")
+    expect stdout.ends_with("  balls   1 He\n  sticks  0\n")
   })
 }
 

@@ -1,10 +1,10 @@
 // A molecule: atoms that are numbered from 0, all joined into one piece by bonds.
 import graph { UnionFind }
 
-pub table BondKind | sign: Str {
-  single           | ""
-  double           | "="
-  triple           | "#"
+pub table BondKind | sign: Str | sticks: Int {
+  single           | ""        | 1
+  double           | "="       | 2
+  triple           | "#"       | 3
 }
 
 // A symbol such as C or Cl. It needn't be a real element's, so a lesson can use R or X.

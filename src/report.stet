@@ -2,6 +2,8 @@
 import printf
 import ./card { Card }
 import ./entries { Entry }
+import ./molecule { BondKind, Molecule }
+import ./parts
 
 // `cards` has one card for each entry.
 pub fn report(entries: [Entry], cards: [Card]) -> Text {
@@ -14,6 +16,8 @@ fn card_text(entry: Entry, card: Card) -> Text {
   """
     {title(entry)}
       code    {card.code}
+      balls   {balls_text(card.entered)}
+      sticks  {sticks_text(card.entered)}
 
     """
 }
@@ -21,4 +25,26 @@ fn card_text(entry: Entry, card: Card) -> Text {
 // Two entries may have one name, so the line tells them apart.
 fn title(entry: Entry) -> Text {
   "{printf.replace_control_chars(entry.name)} (line {entry.line_number})"
+}
+
+// Lists carbon, then hydrogen, and then the rest in alphabetical order.
+fn balls_text(molecule: Molecule) -> Text {
+  parts.balls(molecule)
+    .entry_list()
+    .sorted_by(ball => (ball.key != "C", ball.key != "H", ball.key[..]))
+    .map(ball => "{ball.value} {ball.key}")
+    .join(", ")
+}
+
+fn sticks_text(molecule: Molecule) -> Text {
+  var bonds = List<Text>()
+  for kind in BondKind.all {
+    count = parts.bond_count(molecule, kind)
+    if count > 0 {
+      bonds.push(count.with_noun("{kind.name} bond", "{kind.name} bonds"))
+    }
+  }
+
+  total = parts.sticks(molecule)
+  if bonds.is_empty() { "{total}" } else { "{total}, for {bonds.join(" and ")}" }
 }
