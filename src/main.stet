@@ -1,14 +1,16 @@
 // molcode [FILE]
 //
-// Reads molecules from the named file, or standard input if there's none, and prints their cards.
+// Reads molecules from the named file, or standard input if there's none, and prints their cards
+// and any duplicates.
 import cli
 import io
 import system
 import ./card { Card }
+import ./duplicates
 import ./entries { Entry }
 import ./report { report }
 
-// Gives each molecule one code, however its atoms are numbered.
+// Gives each molecule one code, however its atoms are numbered. Exits with 1 if two are the same.
 data Options {
   file: cli.File?,  // the molecules; standard input if it's left out
 }
@@ -40,19 +42,23 @@ fn card_for(entry: Entry) -> Card {
   }
 }
 
-fn run(options: Options) {
+// Returns true if there are duplicates.
+fn run(options: Options) -> Bool {
   entered = read_entries(options.file)
   cards = entered.map(entry => card_for(entry))
-  io.write_stdout(report(entered, cards)) catch e {
+  originals = duplicates.originals(cards)
+  io.write_stdout(report(entered, cards, originals)) catch e {
     fail Failure { trouble: :lost_output, message: "the output is incomplete: {e}" }
   }
+
+  Set.of(originals).size < cards.size
 }
 
 fn main() -> u8 {
   options = cli.read<Options>("molcode") catch e { return cli.report(e) }
-  run(options) catch e {
+  has_duplicates = run(options) catch e {
     return io.report(e.trouble.exit_code, "molcode: {system.unquoted_line(e.message)}")
   }
 
-  0
+  if has_duplicates { 1 } else { 0 }
 }

@@ -21,10 +21,33 @@ test "each molecule gets a card" with scenarios {
       balls   1 C, 2 H, 1 O
       sticks  4, for 2 single bonds and 1 double bond
 
+    2 molecules, 0 duplicates
+
     """
 
   with_tool(() => {
     expect run_command("", input: input) == CommandResult { stdout }
+  })
+}
+
+test "duplicates are listed, and the exit code is 1" with scenarios {
+  ice = "molecule ice\natoms H H O\nbonds 3-1 2-3\n"
+  summary = """
+    4 molecules, 2 duplicates
+      ice (line 6) is the same as water (line 3)
+      water (line 9) is the same as water (line 3)
+
+    """
+
+  with_tool(() => {
+    result = run_command("", input: "molecule helium\natoms He\n" + water + ice + water)
+    expect result.exit_code == 1 and result.stderr == "" and result.stdout.ends_with(summary)
+  })
+}
+
+test "an empty catalog has no duplicates" with scenarios {
+  with_tool(() => {
+    expect run_command("", input: "") == CommandResult { stdout: "0 molecules, 0 duplicates\n" }
   })
 }
 
@@ -33,7 +56,7 @@ test "balls are listed in one order, and a lone atom needs no sticks" with scena
   with_tool(() => {
     stdout = run_command("", input: input).stdout
     expect stdout.contains("  balls   1 C, 1 H, 1 Br, 1 Cl, 1 F\n")
-    expect stdout.ends_with("  balls   1 He\n  sticks  0\n")
+    expect stdout.ends_with("  balls   1 He\n  sticks  0\n\n2 molecules, 0 duplicates\n")
   })
 }
 

@@ -5,11 +5,21 @@ import ./entries { Entry }
 import ./molecule { BondKind, Molecule }
 import ./parts
 
-// `cards` has one card for each entry.
-pub fn report(entries: [Entry], cards: [Card]) -> Text {
-  require entries.size == cards.size
+// For each entry, `cards` has its card, and `originals` the first entry with the same molecule.
+pub fn report(entries: [Entry], cards: [Card], originals: [Size]) -> Text {
+  require entries.size == cards.size == originals.size
 
-  List.filled_by(cards.size, at => card_text(entries[at], cards[at])).join("\n")
+  var text = "", duplicates = List<Text>()
+  for at, entry in entries {
+    text.add("{card_text(entry, cards[at])}\n")
+    if originals[at] != at {
+      duplicates.push("  {title(entry)} is the same as {title(entries[originals[at]])}\n")
+    }
+  }
+
+  molecule_count = entries.size.with_noun("molecule", "molecules")
+  duplicate_count = duplicates.size.with_noun("duplicate", "duplicates")
+  "{text}{molecule_count}, {duplicate_count}\n{duplicates.join("")}"
 }
 
 fn card_text(entry: Entry, card: Card) -> Text {
