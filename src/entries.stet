@@ -3,13 +3,23 @@
 //   molecule formaldehyde
 //   atoms C O H H
 //   bonds 1=2 1-3 1-4
+//
+//   molecule water
+//   code O[H]H
 import ./molecule { Bond, BondKind, Element, Molecule }
+import ./old_module { read_molecule }
 
 pub data Entry { name: Text, line_number: Int, molecule: Molecule }
 pub data Mistake { line_number: Int, reason: Text }
 
 // An entry whose lines are still being read.
-type Draft { name: Text, line_number: Int, atoms: List<Element> = [], bonds: List<Bond> = [] }
+type Draft {
+  name: Text,
+  line_number: Int,
+  atoms: List<Element> = [],
+  bonds: List<Bond> = [],
+  coded: List<Molecule> = [],  // what its code lines spell
+}
 
 pub fn parse(input: [u8]) -> List<Entry> {
   var entries = List<Entry>(), draft: Draft? = none, line_number = 0
@@ -50,19 +60,27 @@ fn Draft.add_line(edit self, keyword: Str, rest: Str, line_number: Int) {
       reason = "{word} isn't a bond such as 1-2, 1=2 or 1#2"
       @bonds.push(parse_bond(word) else fail Mistake { line_number, reason })
     }
+    "code" =>
+      @coded.push(read_molecule(rest) catch e { fail Mistake { line_number, reason: e.reason } })
     else => fail Mistake {
       line_number,
-      reason: "expected molecule, atoms or bonds, but found {keyword}",
+      reason: "expected molecule, atoms, bonds or code, but found {keyword}",
     }
   }
 }
 
 fn Draft.finish(self) -> Entry {
-  molecule = Molecule(@atoms, @bonds) catch flaw {
-    fail Mistake { line_number: @line_number, reason: "{@name}: {flaw}" }
+  molecule = match @coded {
+    [] => Molecule(@atoms, @bonds) catch flaw { fail @mistake("{flaw}") }
+    [only] if @atoms.is_empty() and @bonds.is_empty() => only
+    else => fail @mistake("give either one code, or atoms and bonds")
   }
 
   Entry { name: @name, line_number: @line_number, molecule }
+}
+
+fn Draft.mistake(self, reason: Str) -> Mistake {
+  Mistake { line_number: @line_number, reason: "{@name}: {reason}" }
 }
 
 table entered_sign(kind: BondKind) -> Str {

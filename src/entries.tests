@@ -1,4 +1,3 @@
-import ./old_module { read_molecule }
 import ./samples { bonds_of, random_molecule }
 
 test "entries can have comments, and spread their atoms and bonds over lines" {
@@ -45,12 +44,23 @@ test mistake_in {
   "atoms C"                              => "1: expected molecule and a name, but found atoms"
   "molecule"                             => "1: the molecule has no name"
   "molecule x\nmolecule y\natoms C"      => "1: x: it has no atoms"
-  "molecule x\natom C"                   => "2: expected molecule, atoms or bonds, but found atom"
+  "molecule x\natom C"                   => "2: expected molecule, atoms, bonds or code, but found atom"
   "molecule x\natoms H CL"               => "2: CL isn't a symbol such as C or Cl"
   "molecule x\natoms H H"                => "1: x: no bonds lead from atom 1 to atom 2"
   "molecule x\natoms H H\nbonds 1-3"     => "1: x: a bond names atom 3, but there's no such atom"
   "molecule x\natoms H H\nbonds 2-2"     => "1: x: atom 2 is bonded to itself"
   "molecule x\natoms H H\nbonds 1-2 2=1" => "1: x: the bond between atoms 1 and 2 is given twice"
+}
+
+test "a code stands in for atoms and bonds" {
+  expect parse("molecule x\ncode HC#N") == parse("molecule x\natoms H C N\nbonds 1-2 2#3")
+  expect mistake_in("molecule x\ncode C1CC") == "2: ring 1 is never closed"
+  expect mistake_in("molecule x\ncode HO H") == "2: expected an atom at character 3"
+}
+
+test "a code can't be mixed with anything else" {
+  expect mistake_in("molecule x\ncode CCC\n{each("code CCC", "atoms H", "bonds 1-3")}")
+    == "1: x: give either one code, or atoms and bonds"
 }
 
 test "a bond is two numbers from 1 up, with one sign between them" {

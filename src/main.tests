@@ -45,6 +45,14 @@ test "duplicates are listed, and the exit code is 1" with scenarios {
   })
 }
 
+test "an old code is respelled, and matched with a new entry" with scenarios {
+  with_tool(() => {
+    result = run_command("", input: "molecule old\ncode O[H]H\n" + water)
+    expect result.stdout.starts_with("old (line 1)\n  code    HOH\n")
+    expect result.stdout.ends_with("  water (line 3) is the same as old (line 1)\n")
+  })
+}
+
 test "an empty catalog has no duplicates" with scenarios {
   with_tool(() => {
     expect run_command("", input: "") == CommandResult { stdout: "0 molecules, 0 duplicates\n" }
