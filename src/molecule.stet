@@ -45,6 +45,8 @@ Flaw is Shown {
 }
 
 fn pair_of(first: Size, second: Size) -> (Size, Size) {
+  claim result.0 == min(first, second) and result.1 == max(first, second)
+
   if first < second { (first, second) } else { (second, first) }
 }
 
@@ -53,6 +55,12 @@ pub fn Molecule.new(atoms: [Element], bonds: [Bond]) -> Molecule {
   claim if succeeds { result.atoms == atoms and result.bonds.size == bonds.size }
   claim if succeeds {
     every bond in bonds { result.bond_between(bond.first, bond.second) == bond.kind }
+  }
+
+  claim if succeeds {
+    every pair, _ in result.bonds {
+      any bond in bonds { pair == pair_of(bond.first, bond.second) }
+    }
   }
 
   if atoms.is_empty() { fail Flaw.no_atoms }
