@@ -13,3 +13,14 @@
 4. A molecule that's entered twice is always reported as a duplicate.
 5. A card lists exactly the balls and sticks that its model needs.
 6. A mistake in an entry is reported, and never turned into some other molecule.
+
+## Other rules
+- Catalogs keep codes, so a new release has to give each molecule the same code as before.
+- A symbol is a capital and any small letters. It needn't be a real element's, so R and X work.
+- Chemistry isn't checked: an atom may have any number of bonds, and no hydrogens are added.
+- Only a whole line can be a comment, since `#` is also a triple bond.
+- An entry may have several `atoms` and `bonds` lines, in any order. Its atoms are numbered straight through.
+- A bond that's given twice is a mistake, and not a double bond.
+- The command stops at the first mistake. One that's about a whole molecule is reported at its `molecule` line.
+- Names play no part in finding duplicates, and may repeat. Each duplicate is reported against the first entry of its molecule.
+- Balls are listed with carbon first, then hydrogen, and then the rest in alphabetical order.
