@@ -75,3 +75,11 @@ test "bytes that aren't text are refused" {
     reason: "the line isn't UTF-8",
   }
 }
+
+test "a damaged file is read or refused, and never crashes either reader" (at: u16, new_byte: u8?) {
+  var input =
+    copy "# é\nmolecule x\natoms H C N\nbonds 1-2 2#3\nmolecule y\ncode C=1<10>[Cl]CC1C<10>\n".bytes
+  index = Int(at) % input.size
+  if new_byte is some(byte) { input[index] = byte } else { input.truncate(index) }
+  _ = parse(input) catch e { expect 1 <= e.line_number <= 7 }
+}
