@@ -21,6 +21,7 @@ pub type Molecule {
   pub readonly atoms: List<Element>,
   pub readonly bonds: Map<(Size, Size), BondKind>,  // The lower atom comes first in each key.
 }
+  claim not @atoms.is_empty()
   claim every pair, _ in @bonds { pair.0 < pair.1 < @atoms.size }
 
 // Why some atoms and bonds aren't a molecule.
