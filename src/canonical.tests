@@ -18,6 +18,26 @@ test respelled {
   "C12C3C4C1C5C2C3C45"          => "C12C3C4C1C1C2C3C41"
 }
 
+// test/kept_codes.py pins many more. These name the choices that a change is likeliest to upset.
+test "a code that a catalog keeps is still its molecule's code" {
+  code = each(
+    "HC[Br][Cl]F",          // Hydrogen comes first, and then the alphabet decides.
+    "HOC[=O]C[H][H]N[H]H",  // Atoms with fewer neighbors come first.
+    "HC#CC[H]=C[H]H",
+    "HOS[=O][=O]OH",
+    "C1CCC#CC1",                                // Single bonds come before the others.
+    "HC1=C[H]C[H]=C[C[=C1H]C[H][H]H]C[H][H]H",  // the two drawings of o-xylene
+    "HC=1C[H]=C[H]C[=C[C1H]C[H][H]H]C[H][H]H",
+    "HC1=NC2=C[C[=O]N[C[=O]N2C[H][H]H]C[H][H]H]N1C[H][H]H",  // caffeine
+    "C12C3C1C3C1C3C4C2C3C14",  // The shortest spelling wins, even if it's later in the alphabet.
+    "C12C3C1C1C3C3C2C2C1C32",  // Among the shortest, the alphabet decides.
+    "HC12C3[H]C1[H]C1[H]C4[H]C[H][C23H]C14H",
+    "C12#34C5#67C189#C21<10>C352C463C781#C9<10>23",
+  )
+
+  expect spell(shuffled(read_molecule(code), each(0..3))).code == code
+}
+
 fn expect_one_code(molecule: Molecule, tries: Int) {
   code = spell(molecule).code
   for seed in 0..tries { expect spell(shuffled(molecule, seed)).code == code }
