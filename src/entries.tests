@@ -1,4 +1,4 @@
-import ./samples { bonds_of, random_molecule }
+import ./samples { entry_text, random_molecule }
 
 test "entries can have comments, and spread their atoms and bonds over lines" {
   input = """
@@ -26,12 +26,7 @@ test "a file from Windows is read" {
 
 test "any molecule is read as it was entered" (seed: Int) {
   molecule = random_molecule(seed, 15)
-  bonds = bonds_of(molecule).map(bond => {
-    "{bond.first + 1}{["-", "=", "#"][Int(bond.kind)]}{bond.second + 1}"
-  })
-
-  expect parse("molecule x\natoms {molecule.atoms.join(" ")}\nbonds {bonds.join(" ")}")
-    == [Entry { name: "x", line_number: 1, molecule }]
+  expect parse(entry_text("x", molecule)) == [Entry { name: "x", line_number: 1, molecule }]
 }
 
 fn mistake_in(input: Str) -> Text {

@@ -1,6 +1,10 @@
 // These tests run the real main, and the real Python, on a simulated machine.
+import random
 import server/scenarios { CommandResult, run_command, start_command }
+import ./canonical
+import ./molecule { Molecule }
 import ./old_module { OldModule, Reading }
+import ./samples { bonds_of, entry_text, random_molecule, shuffled }
 
 const water = "molecule water\natoms O H H\nbonds 1-2 1-3\n"
 
@@ -105,5 +109,57 @@ test "output that's lost is reported" with scenarios {
     process = start_command("water.txt")
     process.close_output()
     expect process.wait_for_exit(1m) == 3
+  })
+}
+
+fn counted(count: Int, noun: Str) -> Text {
+  if count == 1 { "1 {noun}" } else { "{count} {noun}s" }
+}
+
+// A card's last three lines, with the parts counted again from the atoms and bonds.
+fn plain_card(molecule: Molecule) -> Text {
+  var balls = List<Text>(), bonds = List<Text>(), sticks = 0
+  for symbol in ["C", "H", "Cl"] {
+    count = molecule.atoms.count(atom => atom == symbol)
+    if count > 0 { balls.push("{count} {symbol}") }
+  }
+
+  for name, each_needs in Map.of_pairs([("single", 1), ("double", 2), ("triple", 3)]) {
+    count = bonds_of(molecule).count(bond => bond.kind.name == name)
+    sticks += count * each_needs
+    if count > 0 { bonds.push(counted(count, "{name} bond")) }
+  }
+
+  uses_of_sticks = if sticks == 0 { "" } else { ", for {bonds.join(" and ")}" }
+  """
+      code    {canonical.spell(molecule).code}
+      balls   {balls.join(", ")}
+      sticks  {sticks}{uses_of_sticks}
+
+    """
+}
+
+test "any catalog's report is just what a plain count gives" (seed: u32) with scenarios {
+  var rng = random.new(Int(seed))
+  var input = "", cards = "", repeats = List<Text>(), first_titles = Map<Text, Text>()
+  size = rng.between(1, 8)
+  for at in 0..size {
+    // There are few molecules and names to choose from, so both repeat.
+    molecule = shuffled(random_molecule(Int(seed) + rng.below(6), 12), at)
+    name = "lesson {rng.below(3)}"
+    title = "{name} (line {3 * at + 1})"
+    input.add(entry_text(name, molecule))
+    cards.add("{title}\n{plain_card(molecule)}\n")
+
+    first = first_titles.get_or_insert(canonical.spell(molecule).code, title)
+    if first != title { repeats.push("  {title} is the same as {first}\n") }
+  }
+
+  summary = "{counted(size, "molecule")}, {counted(repeats.size, "duplicate")}\n"
+  with_tool(() => {
+    expect run_command("", input: input) == CommandResult {
+      exit_code: if repeats.is_empty() { 0 } else { 1 },
+      stdout: "{cards}{summary}{repeats.join("")}",
+    }
   })
 }

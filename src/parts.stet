@@ -14,6 +14,8 @@ pub fn balls(molecule: Molecule) -> Map<Element, Int> {
 }
 
 pub fn bond_count(molecule: Molecule, kind: BondKind) -> Int {
+  claim result == molecule.bonds.entry_list().count(bond => bond.value == kind)
+
   molecule.bonds.values().count(each => each == kind)
 }
 

@@ -2,7 +2,7 @@
 import printf
 import ./card { Card }
 import ./entries { Entry }
-import ./molecule { BondKind, Molecule }
+import ./molecule { BondKind, Element, Molecule }
 import ./parts
 
 // For each entry, `cards` has its card, and `originals` the first entry with the same molecule.
@@ -37,18 +37,51 @@ fn title(entry: Entry) -> Text {
   "{printf.replace_control_chars(entry.name)} (line {entry.line_number})"
 }
 
-// Lists carbon, then hydrogen, and then the rest in alphabetical order.
 fn balls_text(molecule: Molecule) -> Text {
+  listed_balls(molecule).map(ball => "{ball.value} {ball.key}").join(", ")
+}
+
+// Lists carbon, then hydrogen, and then the rest in alphabetical order.
+fn listed_balls(molecule: Molecule) -> List<MapEntry<Element, Int>> {
+  // Each of the molecule's elements is listed once, with a ball for each of its atoms.
+  claim every element in molecule.atoms {
+    any ball in result { ball.key == element }
+  }
+
+  claim result.all_distinct(ball => ball.key)
+  claim every ball in result {
+    ball.value > 0 and ball.value == molecule.atoms.count(atom => atom == ball.key)
+  }
+
   parts.balls(molecule)
     .entry_list()
     .sorted_by(ball => (ball.key != "C", ball.key != "H", ball.key[..]))
-    .map(ball => "{ball.value} {ball.key}")
-    .join(", ")
+}
+
+// Says how many bonds there are of one kind, or nothing if there are none.
+spec fn mention(count: Int, noun: Str) -> [[u8]] {
+  if count == 0 { return [] }
+  [decimal_with_commas(count) + " " + noun + if count == 1 { "" } else { "s" }]
 }
 
 fn sticks_text(molecule: Molecule) -> Text {
+  spec singles = parts.bond_count(molecule, :single)
+  spec doubles = parts.bond_count(molecule, :double)
+  spec triples = parts.bond_count(molecule, :triple)
+  spec mentions = mention(singles, "single bond")
+    + mention(doubles, "double bond")
+    + mention(triples, "triple bond")
+  claim result
+    == signed_decimal(singles + 2 * doubles + 3 * triples)
+      + if molecule.bonds.is_empty() { "" } else { ", for " + mentions.join(" and ") }
+
   var bonds = List<Text>()
-  for kind in BondKind.all {
+  for at, kind in BondKind.all {
+    invariant bonds
+      == (if at > 0 { mention(singles, "single bond") } else { [] })
+        + (if at > 1 { mention(doubles, "double bond") } else { [] })
+        + (if at > 2 { mention(triples, "triple bond") } else { [] })
+
     count = parts.bond_count(molecule, kind)
     if count > 0 {
       bonds.push(count.with_noun("{kind.name} bond", "{kind.name} bonds"))

@@ -6,6 +6,15 @@ pub fn bonds_of(molecule: Molecule) -> List<Bond> {
   molecule.bonds.map((pair, kind) => Bond { first: pair.0, second: pair.1, kind })
 }
 
+// The three lines that an author would enter.
+pub fn entry_text(name: Str, molecule: Molecule) -> Text {
+  bonds = bonds_of(molecule).map(bond => {
+    "{bond.first + 1}{["-", "=", "#"][Int(bond.kind)]}{bond.second + 1}"
+  })
+
+  "molecule {name}\natoms {molecule.atoms.join(" ")}\nbonds {bonds.join(" ")}\n"
+}
+
 // Makes a molecule of up to `max_atoms` atoms. Half of them have only carbon, and half only single
 // bonds, so that many atoms look alike.
 pub fn random_molecule(seed: Int, max_atoms: Int) -> Molecule {
