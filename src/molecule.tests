@@ -16,6 +16,25 @@ test "each flaw is refused" {
   expect Molecule(["H", "H"], [single(1, 1)]) fails :bonded_to_itself(1)
   expect Molecule(["O", "O"], [single(0, 1), single(1, 0)]) fails :bonded_twice(0, 1)
   expect Molecule(["H", "H", "H", "H"], [single(0, 1), single(2, 3)]) fails :loose_atom(2)
+  expect Molecule(["H", "H", "H", "H"], [single(2, 1), single(0, 2)]) fails :loose_atom(3)
+}
+
+// This checks what the claims mean by one piece against a count from elsewhere.
+test "as many sets of bonds are accepted as there are connected graphs (OEIS A001187)" {
+  (size, count) = each((1, 1), (2, 1), (3, 4), (4, 38), (5, 728))
+  var bond_sets: List<List<Bond>> = [[]], accepted = 0
+  for second in 0..size {
+    for first in 0..second {
+      bond_sets += bond_sets.map(bonds => bonds + [single(second, first)])
+    }
+  }
+
+  for bonds in bond_sets {
+    _ = Molecule(List.filled(size, Element("C")), bonds) catch _ { continue }
+    accepted += 1
+  }
+
+  expect accepted == count
 }
 
 test "a symbol is a capital and then small letters" {
