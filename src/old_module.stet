@@ -14,6 +14,11 @@ pub port OldModule {
 
 // Returns the molecule that the old reader finds in a code.
 pub fn read_molecule(code: Str) -> Molecule {
+  claim if succeeds {
+    last OldModule.read(code) returned reading
+      and identical(result, Molecule(reading.atoms, reading.bonds))
+  }
+
   reading = OldModule.read(code)
   Molecule(reading.atoms, reading.bonds) catch flaw { fail BadCode { reason: "{flaw}" } }
 }

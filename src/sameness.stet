@@ -19,18 +19,26 @@ pub spec fn is_renumbering(original: Molecule, renumbered: Molecule, sources: [S
 }
 
 pub fn check_renumbering(original: Molecule, renumbered: Molecule, sources: [Size]) -> Bool {
-  claim if result { is_renumbering(original, renumbered, sources) }
+  claim result == is_renumbering(original, renumbered, sources)
 
   size = original.atoms.size
   if renumbered.atoms.size != size or sources.size != size { return false }
   if sources.any(source => source >= size) { return false }
 
   var targets = List.filled(size, Size(0))
-  for atom, source in sources { targets[source] = atom }
+  for atom, source in sources {
+    invariant targets.size == size and every target in targets { target < size }
+    invariant every done in 0..atom { sources[targets[sources[done]]] == sources[done] }
+
+    targets[source] = atom
+  }
+
   for atom, source in sources {
     if targets[source] != atom or renumbered.atoms[atom] != original.atoms[source] { return false }
   }
 
+  proof uses_every_atom(sources)
+  prove every source in 0..size { sources[targets[source]] == source }
   keeps_bonds(renumbered, original, sources) and keeps_bonds(original, renumbered, targets)
 }
 
@@ -38,4 +46,13 @@ fn keeps_bonds(from: Molecule, to: Molecule, images: [Size]) -> Bool {
   require images.size == from.atoms.size
 
   from.bonds.all((pair, kind) => to.bond_between(images[pair.0], images[pair.1]) == kind)
+}
+
+// A list of different atoms that's as long as the molecule can't leave one out.
+pub proof fn uses_every_atom(sources: [Size]) {
+  require every source in sources { source < sources.size }
+  require sources.all_distinct(source => source)
+  claim every atom in 0..sources.size { sources.has(atom) }
+
+  pigeonhole_in_range(sources, source => source, 0, sources.size)
 }
