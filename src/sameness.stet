@@ -18,6 +18,13 @@ pub spec fn is_renumbering(original: Molecule, renumbered: Molecule, sources: [S
     }
 }
 
+// What `items` says of each atom, `renumbered` says of the same atom under its new number.
+pub spec fn follows<T: Exact>(renumbered: [T], items: [T], sources: [Size]) -> Bool {
+  renumbered.size == sources.size and items.size == sources.size and every atom, source in sources {
+    source < items.size and identical(renumbered[atom], items[source])
+  }
+}
+
 pub fn check_renumbering(original: Molecule, renumbered: Molecule, sources: [Size]) -> Bool {
   claim result == is_renumbering(original, renumbered, sources)
 
@@ -52,7 +59,9 @@ fn keeps_bonds(from: Molecule, to: Molecule, images: [Size]) -> Bool {
 pub proof fn uses_every_atom(sources: [Size]) {
   require every source in sources { source < sources.size }
   require sources.all_distinct(source => source)
-  claim every atom in 0..sources.size { sources.has(atom) }
+  claim every atom in 0..sources.size {
+    any source in sources { source == atom }
+  }
 
   pigeonhole_in_range(sources, source => source, 0, sources.size)
 }
