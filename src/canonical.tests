@@ -161,6 +161,27 @@ test "renumbering doesn't change the code of a ring with regular cross-links" (s
   expect_one_code(cage, 3)
 }
 
+// A ring with a random cross-link at each atom. They all share a rank, and seldom are any two
+// alike.
+fn tangle(size: Size, seed: Int) -> Molecule {
+  var rng = random.new(seed), ends = List.filled_by(size, atom => atom)
+  loop {
+    rng.shuffle(edit ends)
+    cage = carbon_cage(size, (low, high) => {
+      [1, size - 1].has(high - low) or ends[low] / 2 == ends[high] / 2
+    })
+
+    if cage.bonds.size == size / 2 * 3 { return cage }
+  }
+}
+
+test "renumbering doesn't change the code of a small tangle" (seed: Int) {
+  expect_one_code(tangle(12, seed), 2)
+}
+
+// A limit on the search would make the code depend on which atoms were tried first.
+test "renumbering doesn't change the code of a large tangle" { expect_one_code(tangle(80, 1), 5) }
+
 test "a molecule with billions of symmetries is spelled quickly" {
   expect_one_code(read_molecule("C[C1CC1]".repeat(32) + "N"), 1)
   expect_one_code(carbon_cage(13, (_, _) => true), 1)

@@ -69,23 +69,48 @@ def organic():
         yield entry(atoms, bonds)
 
 
+def cage(rng, size):
+    """A ring whose atoms all get the same cross-links, so that only the search can choose a code."""
+    bonds = {(atom, atom + 1): "-" for atom in range(size - 1)} | {(0, size - 1): "-"}
+    for _ in range(pick(rng, [1, 1, 2, 3])):
+        links = [(0, 1)]
+        while any(link in bonds for link in links):
+            order = sorted(range(size), key=lambda _: rng.random())
+            links = [tuple(sorted(link)) for link in zip(order[::2], order[1::2])]
+        bonds |= dict.fromkeys(links, pick(rng, "--=#"))
+    return bonds
+
+
+def with_side_chains(size, bonds, chain):
+    """Hangs the same chain of atoms on each carbon of a cage."""
+    atoms = [symbol for symbol in ["C", *chain] for _ in range(size)]
+    return entry(atoms, bonds | {(atom - size, atom): "-" for atom in range(size, len(atoms))})
+
+
 def cages():
-    """Rings whose atoms all get the same cross-links, so that only the search can choose a code."""
     rng = random.Random(2)
     for _ in range(1500):
         size = pick(rng, range(8, 26, 2))
-        bonds = {(atom, atom + 1): "-" for atom in range(size - 1)} | {(0, size - 1): "-"}
-        for _ in range(pick(rng, [1, 1, 2, 3])):
-            links = [(0, 1)]
-            while any(link in bonds for link in links):
-                order = sorted(range(size), key=lambda _: rng.random())
-                links = [tuple(sorted(link)) for link in zip(order[::2], order[1::2])]
-            bonds |= dict.fromkeys(links, pick(rng, "--=#"))
-        atoms = ["C"] * size
-        if pick(rng, [False, True]):
-            atoms += ["H"] * size
-            bonds |= {(atom, size + atom): "-" for atom in range(size)}
-        yield entry(atoms, bonds)
+        yield with_side_chains(size, cage(rng, size), pick(rng, ["", "H"]))
+
+
+def large_cages():
+    rng = random.Random(3)
+    for size in range(26, 130, 2):
+        yield with_side_chains(size, cage(rng, size), pick(rng, ["", "OH", "SSH"]))
+
+
+def joined_cages():
+    """Two cages, each around an atom of its own that joins it to the other. Their ties nest."""
+    rng = random.Random(4)
+    for _ in range(300):
+        size = pick(rng, [8, 10])
+        one = cage(rng, size)
+        other = pick(rng, [one, cage(rng, size)])
+        bonds = one | {(low + size, high + size): sign for (low, high), sign in other.items()}
+        bonds |= {(atom, 2 * size + atom // size): "-" for atom in range(2 * size)}
+        bonds[2 * size, 2 * size + 1] = "-"
+        yield with_side_chains(2 * size + 2, bonds, pick(rng, ["", "OH"]))
 
 
 FINGERPRINTS = {
@@ -93,6 +118,8 @@ FINGERPRINTS = {
     skeletons: "5a366ceecf7ff46c137bf49f43ad6ee2",
     organic: "d45668c68f767c801d874a467965c1ff",
     cages: "9c2810a2664e8f8b86f8d7b06bd84243",
+    large_cages: "97c00ccebc84b89d8eaaa9b35762bc88",
+    joined_cages: "d2c92d87aeadd448ac81ff589124e23b",
 }
 
 
