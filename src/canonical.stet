@@ -11,6 +11,8 @@ import ./molecule { Molecule, Neighbor }
 import ./ranking
 import ./writer { Spelling }
 
+part proofs/canonical
+
 pub fn spell(molecule: Molecule) -> Spelling {
   neighbors = molecule.neighbors()
   core = core_atoms(neighbors)
@@ -95,23 +97,66 @@ fn is_before(code: Str, other: Str) -> Bool { (code.size, code) < (other.size, o
 // Returns the atoms that are in a ring or between two rings, by trimming loose ends until there
 // are none.
 fn core_atoms(neighbors: [List<Neighbor>]) -> List<Size> {
+  proved require are_mutual(neighbors)
+  claim is_core(result, neighbors) and result.all_distinct(atom => atom)
+
   atoms = List.filled_by(neighbors.size, atom => Size(atom))
   var bonds_left: List<Int> = neighbors.map(around => Int(around.size))
   var ends = atoms.filter(atom => bonds_left[atom] == 1)
+  spec var is_left = atoms.map(_ => true)
   while ends.pop() is some(end) {
-    for other in neighbors[end] {
+    invariant counts_what_is_left(bonds_left, is_left, neighbors)
+    invariant are_loose_ends(ends, bonds_left, is_left, neighbors)
+    invariant spares_rings(bonds_left, neighbors)
+
+    spec before = bonds_left
+    spec was_left = is_left
+    spec is_left = is_left.with_item_at(end, false)
+    for at, other in neighbors[end] {
+      invariant are_loose_ends(ends, bonds_left, is_left, neighbors)
+      invariant every atom in 0..neighbors.size {
+        bonds_left[atom] == before[atom] - Int(any i in 0..at { neighbors[end][i].atom == atom })
+      }
+
       bonds_left[other.atom] -= 1
       if bonds_left[other.atom] == 1 { ends.push(other.atom) }
     }
+
+    proof trimming_spares_rings(end, before, bonds_left, was_left, is_left, neighbors)
   }
 
-  atoms.filter(atom => bonds_left[atom] >= 2)
+  core = atoms.filter(atom => bonds_left[atom] >= 2)
+  proof what_is_left_is_core(core, bonds_left, is_left, neighbors)
+  core
 }
 
 // Returns the core atoms that share the lowest rank that any of them share, in ascending order.
 fn first_tie(ranks: [Size], core: [Size]) -> List<Size> {
+  proved require core.all_distinct(atom => atom)
+  claim every atom: Size { is_in(atom, result) == is_in_first_tie(atom, ranks, core) }
+
   var counts = List.filled(ranks.size, 0)
-  for atom in core { counts[ranks[atom]] += 1 }
+  for at, atom in core {
+    invariant counts.size == ranks.size
+    invariant every done in core[..at] { done < ranks.size and ranks[done] < ranks.size }
+    invariant every rank, count in counts {
+      count == core[..at].count(other => ranks.get(other) == rank)
+    }
+
+    counts[ranks[atom]] += 1
+  }
+
+  prove every atom in core { (counts[ranks[atom]] > 1) == is_tied(atom, ranks, core) } by {
+    shared_rank = ranks[atom]
+    two_pass(core, other => ranks.get(other) == shared_rank)
+  }
+
+  prove every rank, count in counts {
+    if count > 0 {
+      any atom in core { ranks[atom] == rank }
+    }
+  }
+
   rank = counts.find_where(count => count > 1) else return []
   core.filter(atom => ranks[atom] == rank)
 }

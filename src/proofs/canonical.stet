@@ -1,0 +1,163 @@
+// The terms and lemmas behind canonical.stet's claims.
+part of canonical
+
+spec fn is_in(atom: Int, group: [Size]) -> Bool {
+  any member in group { member == atom }
+}
+
+spec fn has_two_neighbors_in(group: [Size], around: [Neighbor]) -> Bool {
+  any one in around {
+    any other in around {
+      one.atom != other.atom and is_in(one.atom, group) and is_in(other.atom, group)
+    }
+  }
+}
+
+spec fn has_no_loose_end(group: [Size], neighbors: [List<Neighbor>]) -> Bool {
+  every atom in group {
+    atom < neighbors.size and has_two_neighbors_in(group, neighbors[atom])
+  }
+}
+
+// The core is the largest group of atoms that has no loose end.
+spec fn is_core(core: [Size], neighbors: [List<Neighbor>]) -> Bool {
+  has_no_loose_end(core, neighbors) and every group: List<Size> {
+    if has_no_loose_end(group, neighbors) {
+      every atom in group { is_in(atom, core) }
+    }
+  }
+}
+
+spec fn is_tied(atom: Int, ranks: [Size], core: [Size]) -> Bool {
+  any other in core { other != atom and ranks.get(other) == ranks.get(atom) }
+}
+
+spec fn is_in_first_tie(atom: Int, ranks: [Size], core: [Size]) -> Bool {
+  is_in(atom, core) and is_tied(atom, ranks, core) and every other in core {
+    if is_tied(other, ranks, core) { (ranks.get(atom) else 0) <= (ranks.get(other) else 0) }
+  }
+}
+
+// Each bond is listed once from each of its ends.
+spec fn are_mutual(neighbors: [List<Neighbor>]) -> Bool {
+  every atom, around in neighbors {
+    around.all_distinct(other => other.atom) and every other in around {
+      other.atom < neighbors.size
+        and other.atom != atom
+        and any back in neighbors[other.atom] { back.atom == atom }
+    }
+  }
+}
+
+spec fn count_left(around: [Neighbor], is_left: [Bool]) -> Int {
+  around.count(other => is_left.get(other.atom) == true)
+}
+
+spec fn counts_what_is_left(
+  bonds_left: [Int],
+  is_left: [Bool],
+  neighbors: [List<Neighbor>],
+) -> Bool {
+  bonds_left.size == neighbors.size
+    and is_left.size == neighbors.size
+    and every atom, around in neighbors { bonds_left[atom] == count_left(around, is_left) }
+}
+
+// An atom that's down to one bond has been trimmed, or else is in `ends` just once.
+spec fn are_loose_ends(
+  ends: [Size],
+  bonds_left: [Int],
+  is_left: [Bool],
+  neighbors: [List<Neighbor>],
+) -> Bool {
+  bonds_left.size == neighbors.size
+    and is_left.size == neighbors.size
+    and ends.all_distinct(atom => atom)
+    and (every atom in ends { atom < neighbors.size and is_left[atom] })
+    and every atom, around in neighbors {
+      (bonds_left[atom] <= 1) == (not is_left[atom] or is_in(atom, ends) or around.size == 0)
+    }
+}
+
+spec fn spares_rings(bonds_left: [Int], neighbors: [List<Neighbor>]) -> Bool {
+  bonds_left.size == neighbors.size and every group: List<Size> {
+    if has_no_loose_end(group, neighbors) {
+      every atom in group { bonds_left[atom] >= 2 }
+    }
+  }
+}
+
+proof fn two_pass<T: Exact>(items: [T], passes: fn(T) -> Bool) {
+  claim (items.count(passes) >= 2) == any i in 0..items.size {
+    any j in 0..i { passes(items[i]) and passes(items[j]) }
+  }
+
+  if items.size > 0 {
+    two_pass(items[..items.size - 1], passes)
+    count_range(items[..items.size - 1], passes)
+  }
+}
+
+proof fn one_less(around: [Neighbor], was_left: [Bool], end: Int) {
+  require around.all_distinct(other => other.atom), 0 <= end < was_left.size, was_left[end]
+  claim count_left(around, was_left.with_item_at(end, false))
+    == count_left(around, was_left) - Int(any other in around { other.atom == end })
+
+  if around.size > 0 { one_less(around[..around.size - 1], was_left, end) }
+}
+
+proof fn trimming_spares_rings(
+  end: Size,
+  before: [Int],
+  bonds_left: [Int],
+  was_left: [Bool],
+  is_left: [Bool],
+  neighbors: [List<Neighbor>],
+) {
+  require are_mutual(neighbors),
+    counts_what_is_left(before, was_left, neighbors),
+    spares_rings(before, neighbors)
+  require end < neighbors.size, was_left[end], is_left == was_left.with_item_at(end, false)
+  require every atom in 0..neighbors.size { is_left[atom] or before[atom] <= 1 }
+  require bonds_left.size == neighbors.size
+  require every atom in 0..neighbors.size {
+    bonds_left[atom] == before[atom] - Int(any other in neighbors[end] { other.atom == atom })
+  }
+
+  claim counts_what_is_left(bonds_left, is_left, neighbors) and spares_rings(bonds_left, neighbors)
+
+  prove every atom, around in neighbors { bonds_left[atom] == count_left(around, is_left) } by {
+    one_less(around, was_left, end)
+  }
+
+  prove every group: List<Size> {
+    if has_no_loose_end(group, neighbors) {
+      every atom in group { bonds_left[atom] >= 2 }
+    }
+  } by {
+    prove every atom in group { bonds_left[atom] >= 2 } by {
+      two_pass(neighbors[atom], other => is_left.get(other.atom) == true)
+    }
+  }
+}
+
+proof fn what_is_left_is_core(
+  core: [Size],
+  bonds_left: [Int],
+  is_left: [Bool],
+  neighbors: [List<Neighbor>],
+) {
+  require are_mutual(neighbors), counts_what_is_left(bonds_left, is_left, neighbors)
+  require are_loose_ends([], bonds_left, is_left, neighbors), spares_rings(bonds_left, neighbors)
+  require every atom in core { atom < neighbors.size }
+  require every atom in 0..neighbors.size { is_in(atom, core) == (bonds_left[atom] >= 2) }
+  claim is_core(core, neighbors)
+
+  prove every atom in core { has_two_neighbors_in(core, neighbors[atom]) } by {
+    prove every other in neighbors[atom] {
+      if is_left[other.atom] { is_in(other.atom, core) }
+    }
+
+    two_pass(neighbors[atom], other => is_left.get(other.atom) == true)
+  }
+}
