@@ -7,8 +7,9 @@
 // Choices that a symmetry of the molecule shows to be repeats are skipped, as in McKay's "Practical
 // Graph Isomorphism". Otherwise each ring that can be flipped would double the work.
 import graph { UnionFind }
-import ./molecule { Molecule, Neighbor }
+import ./molecule { Molecule, Neighbor, lists_neighbors }
 import ./ranking
+import ./sameness { follows, is_renumbering, uses_every_atom }
 import ./writer { Spelling }
 
 part proofs/canonical
@@ -159,4 +160,31 @@ fn first_tie(ranks: [Size], core: [Size]) -> List<Size> {
 
   rank = counts.find_where(count => count > 1) else return []
   core.filter(atom => ranks[atom] == rank)
+}
+
+// Renumbering a molecule doesn't change which atoms the search has to choose among.
+pub proof fn ties_ignore_numbering(
+  original: Molecule,
+  renumbered: Molecule,
+  sources: [Size],
+  ranks: [Size],
+  new_ranks: [Size],
+) {
+  require is_renumbering(original, renumbered, sources), follows(new_ranks, ranks, sources)
+  claim if original.neighbors() returns lists
+      and renumbered.neighbors() returns new_lists
+      and core_atoms(lists) returns core
+      and core_atoms(new_lists) returns new_core
+      and first_tie(ranks, core) returns tied
+      and first_tie(new_ranks, new_core) returns new_tied {
+    every atom, source in sources { is_in(atom, new_tied) == is_in(source, tied) }
+  }
+
+  if original.neighbors() returns lists
+      and renumbered.neighbors() returns new_lists
+      and core_atoms(lists) returns core
+      and core_atoms(new_lists) returns new_core {
+    core_follows(original, renumbered, sources, lists, new_lists, core, new_core)
+    tie_follows(sources, ranks, new_ranks, core, new_core)
+  }
 }

@@ -161,3 +161,109 @@ proof fn what_is_left_is_core(
     two_pass(neighbors[atom], other => is_left.get(other.atom) == true)
   }
 }
+
+proof fn two_bonds(atom: Size, group: [Size], molecule: Molecule, lists: [List<Neighbor>]) {
+  require lists.size == molecule.atoms.size,
+    lists_neighbors(lists, molecule.bonds),
+    atom < lists.size
+  claim has_two_neighbors_in(group, lists[atom]) == any one in group {
+    any other in group {
+      one != other
+        and molecule.bond_between(atom, one) is not none
+        and molecule.bond_between(atom, other) is not none
+    }
+  }
+
+  prove every member in group {
+    (molecule.bond_between(atom, member) is not none)
+      == any other in lists[atom] { other.atom == member }
+  }
+}
+
+// Each core is a group with no loose end under the other numbering too, so each holds the other.
+proof fn core_follows(
+  original: Molecule,
+  renumbered: Molecule,
+  sources: [Size],
+  lists: [List<Neighbor>],
+  new_lists: [List<Neighbor>],
+  core: List<Size>,
+  new_core: List<Size>,
+) {
+  require is_renumbering(original, renumbered, sources)
+  require lists.size == sources.size, lists_neighbors(lists, original.bonds)
+  require new_lists.size == sources.size, lists_neighbors(new_lists, renumbered.bonds)
+  require is_core(core, lists), is_core(new_core, new_lists)
+  require core.size <= Size.max_items(), new_core.size <= Size.max_items()
+  claim every atom, source in sources { is_in(atom, new_core) == is_in(source, core) }
+
+  uses_every_atom(sources)
+  targets = range_list(0, sources.size)
+    .map(atom => Size.of(sources.find_where(source => source == atom) else 0) else 0)
+  prove every atom, target in targets { target < sources.size and sources[target] == atom }
+  core_is_held(original, renumbered, sources, lists, new_lists, core, new_core)
+  core_is_held(renumbered, original, targets, new_lists, lists, new_core, core)
+}
+
+proof fn core_is_held(
+  original: Molecule,
+  renumbered: Molecule,
+  sources: [Size],
+  lists: [List<Neighbor>],
+  new_lists: [List<Neighbor>],
+  core: List<Size>,
+  new_core: List<Size>,
+) {
+  require is_renumbering(original, renumbered, sources)
+  require lists.size == sources.size, lists_neighbors(lists, original.bonds)
+  require new_lists.size == sources.size, lists_neighbors(new_lists, renumbered.bonds)
+  require is_core(core, lists),
+    has_no_loose_end(new_core, new_lists),
+    new_core.size <= Size.max_items()
+  claim every atom in new_core { is_in(sources[atom], core) }
+
+  group = new_core.map(atom => sources.get(atom) else 0)
+  prove every at, atom in new_core { group[at] == sources[atom] }
+  prove every at, source in group {
+    source < lists.size and has_two_neighbors_in(group, lists[source])
+  } by {
+    two_bonds(new_core[at], new_core, renumbered, new_lists)
+    two_bonds(source, group, original, lists)
+  }
+
+  prove has_no_loose_end(group, lists)
+}
+
+proof fn tie_follows(
+  sources: [Size],
+  ranks: [Size],
+  new_ranks: [Size],
+  core: [Size],
+  new_core: [Size],
+) {
+  require follows(new_ranks, ranks, sources), sources.all_distinct(source => source)
+  require every atom in core { atom < sources.size }, every atom in new_core { atom < sources.size }
+  require every atom, source in sources { is_in(atom, new_core) == is_in(source, core) }
+  claim every atom, source in sources {
+    is_in_first_tie(atom, new_ranks, new_core) == is_in_first_tie(source, ranks, core)
+  }
+
+  uses_every_atom(sources)
+  prove every other in core {
+    any atom in new_core { sources[atom] == other and new_ranks[atom] == ranks[other] }
+  } by {
+    if sources.find_where(source => source == other) is some(atom) { prove is_in(atom, new_core) }
+  }
+
+  prove every atom in new_core {
+    is_in(sources[atom], core) and new_ranks[atom] == ranks[sources[atom]]
+  }
+
+  prove every atom, source in sources {
+    if is_tied(atom, new_ranks, new_core) { is_tied(source, ranks, core) }
+  }
+
+  prove every atom, source in sources {
+    if is_tied(source, ranks, core) { is_tied(atom, new_ranks, new_core) }
+  }
+}
