@@ -1,3 +1,4 @@
+import ./plain_reader { PlainEntry, Refused, plain_entries }
 import ./samples { entry_text, random_molecule }
 
 test "entries can have comments, and spread their atoms and bonds over lines" {
@@ -77,4 +78,77 @@ test "a damaged file is read or refused, and never crashes either reader" (at: u
   index = Int(at) % input.size
   if new_byte is some(byte) { input[index] = byte } else { input.truncate(index) }
   _ = parse(input) catch e { expect 1 <= e.line_number <= 7 }
+}
+
+// It has every part of the format, and rings, whose bonds can be lost without leaving a loose atom.
+const catalog = """
+  \u{feff}# é
+  molecule x y
+  atoms H C N
+  bonds 1-2 2#3
+   atoms\tCl C C C C C C O\r
+  bonds 4-2 5=1 5-6 6-7 7-8 8-9 9-10 10=11 11-1 3-10
+
+  molecule z
+  code C=1<10>[Cl[H]]C#2C1[#N]C<10>C2
+
+  """
+
+// Expects the molecules that the text says, or else a refusal at the line of its first mistake.
+fn expect_plain_reading(input: [u8]) {
+  expected = plain_entries(input) catch Refused(refused) {
+    _ = parse(input) catch mistake {
+      expect mistake.line_number == refused.line_number
+      return
+    }
+
+    panic("a mistake on line {refused.line_number} was accepted in: {input.utf8_lossy()}")
+  }
+
+  expect parse(input).map(entry => {
+    PlainEntry { name: entry.name, line_number: entry.line_number, molecule: entry.molecule }
+  }) == expected
+}
+
+test "the catalog that gets damaged is sound" {
+  expect parse(catalog).map(entry => entry.molecule.bonds.size) == [12, 10]
+  expect_plain_reading(catalog)
+}
+
+// One byte of each kind that the format knows, and some that it doesn't.
+const typos: List<u8> = concat(["012-=#+,._ \t\r\nCcl[]<>()\u{b}", [0, 0xa0, 0xff]])
+
+test "after any one slip, a file is read as what it says, or refused at the right line" {
+  at = each(0..catalog.size)
+  (before, after) = (catalog.bytes[..at], catalog.bytes[at..])
+  expect_plain_reading(before)
+  expect_plain_reading(before + after[1..])
+  for typo in typos {
+    expect_plain_reading(before + [typo] + after)
+    expect_plain_reading(before + [typo] + after[1..])
+  }
+}
+
+type Damage = drop_line(u8) | copy_line(u8, u8) | join_lines(u8) | overwrite(u8, u8, u8)
+type Damages = List<Damage> where it.size <= 3
+
+test "so is a file whose lines are lost, repeated, joined or overwritten" (damages: Damages) {
+  var lines = catalog.split('\n').map(line => copy line.bytes)
+  for damage in damages {
+    match damage {
+      :drop_line(at) => _ = lines.remove(Int(at) % lines.size)
+      :copy_line(from, to) => lines.insert(Int(to) % lines.size, lines[Int(from) % lines.size])
+      :join_lines(at) => {
+        first = Int(at) % (lines.size - 1)
+        second = lines.remove(first + 1)
+        lines[first] += concat([" ", second])
+      }
+      :overwrite(at, column, byte) => {
+        edit line = lines[Int(at) % lines.size]
+        if not line.is_empty() { line[Int(column) % line.size] = byte }
+      }
+    }
+  }
+
+  expect_plain_reading(lines.join("\n"))
 }

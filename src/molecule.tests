@@ -41,3 +41,9 @@ test "a symbol is a capital and then small letters" {
   expect is_symbol(each("C", "Cl", "R"))
   expect not is_symbol(each("", "c", "CL", "C1", "É"))
 }
+
+test "every letter can be in a symbol, and no other character can" {
+  character = "{Char(u8(each(0..=255)))}"
+  expect is_symbol(character) == "ABCDEFGHIJKLMNOPQRSTUVWXYZ".contains(character)
+  expect is_symbol("Uu{character}") == "abcdefghijklmnopqrstuvwxyz".contains(character)
+}

@@ -33,6 +33,8 @@ MISTAKES = [
     ("C=", "expected an atom at character 2"),
     ("C[]", "expected an atom at character 2"),
     ("C0CC0", "expected an atom at character 2"),
+    ("C<1>CC<1>", "expected an atom at character 2"),
+    ("C<01>CC<01>", "expected an atom at character 2"),
     ("C[H]1CC1", "expected an atom at character 5"),
     ("C[H", "a branch is never closed"),
     ("CH]", "a ] closes no branch"),

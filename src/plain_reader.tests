@@ -1,0 +1,151 @@
+// A second reader of entries and codes, written from README.md, which says what a text means. It
+// must share nothing with entries.stet or the Python module, or one slip could change both.
+import ./molecule { Bond, BondKind, Element, Molecule }
+
+pub data Refused { line_number: Int }
+pub data PlainEntry { name: Text, line_number: Int, molecule: Molecule }
+
+const spaces = ascii_set(" \t\r\u{c}")
+
+pub fn plain_entries(input: [u8]) -> List<PlainEntry> {
+  lines =
+    (if input.starts_with([0xef, 0xbb, 0xbf]) { input[3..] } else { input }).split('\n').list()
+  var entries = List<PlainEntry>(), start = 0
+  for at in 0..=lines.size {
+    if at < lines.size and (words_of(lines[at]).first() != "molecule" or lines[at].utf8() is none) {
+      continue
+    }
+
+    if read_entry(lines, start, at) is some(entry) { entries.push(entry) }
+    start = at
+  }
+
+  entries
+}
+
+fn words_of(line: [u8]) -> List<Text> {
+  line.utf8_lossy().split_in(spaces).filter(word => word != "").map(word => Text(word))
+}
+
+// Reads the lines from one `molecule` line to the next, or those before the first.
+fn read_entry(lines: [[u8]], start: Int, end: Int) -> PlainEntry? {
+  var name: Text? = none, atoms = List<Element>(), bonds = List<Bond>(), coded = List<Molecule>()
+  for at in start..end {
+    refused = Refused { line_number: at + 1 }
+    line = lines[at].utf8() else fail refused
+    words = words_of(line)
+    if words.is_empty() or words[0].starts_with("#") { continue }
+    if words[0] == "molecule" and words.size > 1 {
+      name = line.trim_chars(spaces)["molecule".size..].trim_chars(spaces)
+    } else if name is none {
+      fail refused
+    } else if words[0] == "atoms" {
+      for word in words[1..] { atoms.push(plain_symbol(word) else fail refused) }
+    } else if words[0] == "bonds" {
+      for word in words[1..] { bonds.push(plain_bond(word) else fail refused) }
+    } else if words[0] == "code" and words.size == 2 {
+      coded.push(plain_code(words[1]) else fail refused)
+    } else {
+      fail refused
+    }
+  }
+
+  line_number = start + 1
+  title = try name
+  if coded.size == 1 and atoms.size + bonds.size == 0 {
+    return PlainEntry { name: title, line_number, molecule: coded[0] }
+  }
+
+  if coded.size > 0 { fail Refused { line_number } }
+  molecule = Molecule(atoms, bonds) catch _ { fail Refused { line_number } }
+  PlainEntry { name: title, line_number, molecule }
+}
+
+const capitals = ascii_set_where(letter => letter is 'A'..='Z')
+const small_letters = ascii_set_where(letter => letter is 'a'..='z')
+const digits = ascii_set("0123456789")
+
+fn plain_symbol(word: Str) -> Element? {
+  if capitals.has(try word.get(0)) and word.skip(1, small_letters) == word.size {
+    Element(word)
+  } else {
+    none
+  }
+}
+
+fn plain_bond(word: Str) -> Bond? {
+  at = word.skip(0, digits)
+  kind = BondKind.all[try "-=#".find(try word.get(at))]
+  if word.skip(at + 1, digits) < word.size { return none }
+  (first, second) = (try word[..at].to_int(), try word[at + 1..].to_int())
+  Bond { first: try Size.of(first - 1), second: try Size.of(second - 1), kind }
+}
+
+// Returns none if the text isn't a molecule's code.
+pub fn plain_code(code: Str) -> Molecule? {
+  var reader = CodeReader { rest: copy code.bytes }
+  if not reader.read_chain(none) or not reader.rest.is_empty() or not reader.rings.is_empty() {
+    return none
+  }
+
+  Molecule(reader.atoms, reader.bonds) catch _ { return none }
+}
+
+type CodeReader {
+  rest: List<u8>,
+  atoms: List<Element> = [],
+  bonds: List<Bond> = [],
+  rings: Map<Text, (Size, BondKind)> = Map(),  // the atom and bond that opened each
+}
+
+// A chain is an atom, its ring marks and its branches, and then perhaps another chain.
+fn CodeReader.read_chain(edit self, from: Size?) -> Bool {
+  atom = @atoms.size
+  if from is some(first) {
+    kind = @read_sign()
+    @bonds.push(Bond { first, second: atom, kind })
+  }
+
+  if @rest.first() is not some('A'..='Z') { return false }
+  symbol = @read_text(@rest.skip(1, small_letters))
+  @atoms.push(Element(symbol))
+
+  while label_size(@rest[Int(@rest.first() is some('=' | '#'))..]) is some(size) {
+    kind = @read_sign()
+    label = @read_text(size)
+    if @rings.swap_remove(label) is some((first, opened)) {
+      if kind != :single { return false }
+      @bonds.push(Bond { first, second: atom, kind: opened })
+    } else {
+      @rings[label] = (atom, kind)
+    }
+  }
+
+  while @accept("[") {
+    if not @read_chain(atom) or not @accept("]") { return false }
+  }
+
+  @rest.is_empty() or @rest.starts_with("]") or @read_chain(atom)
+}
+
+// A ring's label is a digit from 1 to 9, or a larger number in angle brackets.
+fn label_size(text: [u8]) -> Int? {
+  if text.first() is some('1'..='9') { return 1 }
+  if not text.starts_with("<") or text.starts_with("<0") { return none }
+  end = text.skip(1, digits)
+  if end >= 3 and text.get(end) is some('>') { end + 1 } else { none }
+}
+
+fn CodeReader.read_sign(edit self) -> BondKind {
+  if @accept("=") { :double } else if @accept("#") { :triple } else { :single }
+}
+
+fn CodeReader.accept(edit self, mark: Str) -> Bool {
+  @rest.starts_with(mark) and @read_text(mark.size) == mark
+}
+
+fn CodeReader.read_text(edit self, size: Int) -> Text {
+  text = @rest[..size].utf8_lossy()
+  @rest.remove_range(0, size)
+  text
+}
