@@ -70,6 +70,18 @@ fn Draft.add_line(edit self, keyword: Str, rest: Str, line_number: Int) {
 }
 
 fn Draft.finish(self) -> Entry {
+  // Nothing that the entry's lines gave is left out of its molecule.
+  claim if succeeds {
+    if @coded.is_empty() {
+      identical(result.molecule, Molecule(@atoms, @bonds))
+    } else {
+      @coded.size == 1
+        and identical(result.molecule, @coded[0])
+        and @atoms.is_empty()
+        and @bonds.is_empty()
+    }
+  }
+
   molecule = match @coded {
     [] => Molecule(@atoms, @bonds) catch flaw { fail @mistake("{flaw}") }
     [only] if @atoms.is_empty() and @bonds.is_empty() => only
@@ -90,6 +102,15 @@ table entered_sign(kind: BondKind) -> Str {
 }
 
 fn parse_bond(word: Str) -> Bond? {
+  // The whole word is the bond's two atoms, numbered from 1, with its sign between them.
+  claim if result is some(bond) {
+    any at in 0..word.size {
+      word.bytes[..at].parse_digits(10) == bond.first + 1
+        and word[at] == "-=#"[Int(bond.kind)]
+        and word.bytes[at + 1..].parse_digits(10) == bond.second + 1
+    }
+  }
+
   for kind in BondKind.all {
     (first, some(second)) = word.cut_text(entered_sign(kind)) else continue
     return Bond { first: try parse_atom(first), second: try parse_atom(second), kind }
