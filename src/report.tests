@@ -18,4 +18,6 @@ test balls_of {
   "ClB[Br]H"          => "1 H, 1 B, 1 Br, 1 Cl"
   "ClC[Cl][Cl]Ca"     => "1 C, 1 Ca, 3 Cl"
   "HeCCCCCCCCCCCCHHe" => "12 C, 1 H, 2 He"
+  "HC[Br][Br]OF"      => "1 C, 1 H, 2 Br, 1 F, 1 O"
+  "ON[O]OF"           => "1 F, 1 N, 3 O"
 }
