@@ -138,7 +138,6 @@ fn first_tie(ranks: [Size], core: [Size]) -> List<Size> {
 
   var counts = List.filled(ranks.size, 0)
   for at, atom in core {
-    invariant counts.size == ranks.size
     invariant every done in core[..at] { done < ranks.size and ranks[done] < ranks.size }
     invariant every rank, count in counts {
       count == core[..at].count(other => ranks.get(other) == rank)
@@ -147,10 +146,7 @@ fn first_tie(ranks: [Size], core: [Size]) -> List<Size> {
     counts[ranks[atom]] += 1
   }
 
-  prove every atom in core { (counts[ranks[atom]] > 1) == is_tied(atom, ranks, core) } by {
-    shared_rank = ranks[atom]
-    two_pass(core, other => ranks.get(other) == shared_rank)
-  }
+  prove every atom in core { (counts[ranks[atom]] > 1) == is_tied(atom, ranks, core) }
 
   prove every rank, count in counts {
     if count > 0 {

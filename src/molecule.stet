@@ -95,6 +95,13 @@ pub fn Molecule.new(atoms: [Element], bonds: [Bond]) -> Molecule {
   for at, bond in bonds {
     invariant bonds[..at].all_distinct(each => pair_of(each.first, each.second))
 
+    // The Map has just the bonds so far.
+    invariant every pair, _ in kinds {
+      any done in 0..at { pair == pair_of(bonds[done].first, bonds[done].second) }
+    }
+
+    invariant every done in bonds[..at] { kinds.get(pair_of(done.first, done.second)) == done.kind }
+
     (low, high) = pair_of(bond.first, bond.second)
     if high >= atoms.size { fail Flaw.unknown_atom(high) }
     if low == high { fail Flaw.bonded_to_itself(low) }
@@ -150,6 +157,7 @@ fn first_loose_atom(atom_count: Size, bonds: Map<(Size, Size), BondKind>) -> Siz
     }
   }
 
+  // If an atom wasn't reached, that's a split which cuts no bond.
   prove no_bond_leaves(is_reached, bonds.keys())
   is_reached.find(false)
 }

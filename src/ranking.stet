@@ -25,7 +25,6 @@ pub fn promote(chosen: Size, ranks: [Size], neighbors: [List<Neighbor>]) -> List
   claim settles_at(result, ranked(promoted_keys(chosen, ranks)), neighbors)
 
   keys = List.filled_by(ranks.size, atom => (ranks[atom], atom != chosen))
-  prove keys == promoted_keys(chosen, ranks)
   refined(ranks_by(keys), neighbors)
 }
 
@@ -65,7 +64,6 @@ fn sorted_views(others: [Neighbor], ranks: [Size]) -> List<(Size, Int)> {
   var seen = others.map(other => (ranks[other.atom], Int(other.kind)))
   prove seen == others.map(other => view(other, ranks))
   seen.sort()
-  proof permutation_sorted(views(others, ranks), seen, (a, b) => a < b)
   seen
 }
 

@@ -87,25 +87,6 @@ spec fn spares_rings(bonds_left: [Int], neighbors: [List<Neighbor>]) -> Bool {
   }
 }
 
-proof fn two_pass<T: Exact>(items: [T], passes: fn(T) -> Bool) {
-  claim (items.count(passes) >= 2) == any i in 0..items.size {
-    any j in 0..i { passes(items[i]) and passes(items[j]) }
-  }
-
-  if items.size > 0 {
-    two_pass(items[..items.size - 1], passes)
-    count_range(items[..items.size - 1], passes)
-  }
-}
-
-proof fn one_less(around: [Neighbor], was_left: [Bool], end: Int) {
-  require around.all_distinct(other => other.atom), 0 <= end < was_left.size, was_left[end]
-  claim count_left(around, was_left.with_item_at(end, false))
-    == count_left(around, was_left) - Int(any other in around { other.atom == end })
-
-  if around.size > 0 { one_less(around[..around.size - 1], was_left, end) }
-}
-
 proof fn trimming_spares_rings(
   end: Size,
   before: [Int],
@@ -126,19 +107,7 @@ proof fn trimming_spares_rings(
 
   claim counts_what_is_left(bonds_left, is_left, neighbors) and spares_rings(bonds_left, neighbors)
 
-  prove every atom, around in neighbors { bonds_left[atom] == count_left(around, is_left) } by {
-    one_less(around, was_left, end)
-  }
-
-  prove every group: List<Size> {
-    if has_no_loose_end(group, neighbors) {
-      every atom in group { bonds_left[atom] >= 2 }
-    }
-  } by {
-    prove every atom in group { bonds_left[atom] >= 2 } by {
-      two_pass(neighbors[atom], other => is_left.get(other.atom) == true)
-    }
-  }
+  prove every atom, around in neighbors { bonds_left[atom] == count_left(around, is_left) }
 }
 
 proof fn what_is_left_is_core(
@@ -153,13 +122,7 @@ proof fn what_is_left_is_core(
   require every atom in 0..neighbors.size { is_in(atom, core) == (bonds_left[atom] >= 2) }
   claim is_core(core, neighbors)
 
-  prove every atom in core { has_two_neighbors_in(core, neighbors[atom]) } by {
-    prove every other in neighbors[atom] {
-      if is_left[other.atom] { is_in(other.atom, core) }
-    }
-
-    two_pass(neighbors[atom], other => is_left.get(other.atom) == true)
-  }
+  prove every atom in core { has_two_neighbors_in(core, neighbors[atom]) }
 }
 
 proof fn two_bonds(atom: Size, group: [Size], molecule: Molecule, lists: [List<Neighbor>]) {
@@ -172,11 +135,6 @@ proof fn two_bonds(atom: Size, group: [Size], molecule: Molecule, lists: [List<N
         and molecule.bond_between(atom, one) is not none
         and molecule.bond_between(atom, other) is not none
     }
-  }
-
-  prove every member in group {
-    (molecule.bond_between(atom, member) is not none)
-      == any other in lists[atom] { other.atom == member }
   }
 }
 
@@ -223,15 +181,11 @@ proof fn core_is_held(
   claim every atom in new_core { is_in(sources[atom], core) }
 
   group = new_core.map(atom => sources.get(atom) else 0)
-  prove every at, atom in new_core { group[at] == sources[atom] }
   prove every at, source in group {
     source < lists.size and has_two_neighbors_in(group, lists[source])
   } by {
     two_bonds(new_core[at], new_core, renumbered, new_lists)
-    two_bonds(source, group, original, lists)
   }
-
-  prove has_no_loose_end(group, lists)
 }
 
 proof fn tie_follows(

@@ -14,8 +14,6 @@ proof fn count_before<Key: Exact + Ordered>(keys: [Key], place: Int) {
 
   if keys[place - 1] < keys[place] {
     prove every key in keys[..place] { key < keys[place] }
-    prove keys[..place].count(other => other < keys[place]) == place
-    prove keys[place..].count(other => other < keys[place]) == 0
   } else {
     count_same(keys, other => other < keys[place], other => other < keys[place - 1])
   }
@@ -35,18 +33,6 @@ proof fn same_members<T: Exact>(a: [T], b: [T]) {
     }
 
   claim is_permutation(a, b)
-
-  prove every item in a + b { a.count_of(item) == b.count_of(item) } by {
-    counted_once(a, item)
-    counted_once(b, item)
-  }
-}
-
-proof fn counted_once<T: Exact>(items: [T], item: T) {
-  require items.all_distinct(each => each)
-  claim items.count_of(item) == Int(any each in items { identical(each, item) })
-
-  if items.size > 0 { counted_once(items[..items.size - 1], item) }
 }
 
 // The same keys in another order have the same number below each one.
@@ -59,19 +45,11 @@ proof fn ranked_follows<Key: Exact + Ordered>(new_keys: [Key], keys: [Key], sour
   numbers = sources.map(source => Int(source))
   uses_every_atom(sources)
   prove every source in sources { atoms[source] == source }
-  prove every number in numbers { 0 <= number < keys.size and atoms[number] == number }
-  prove every atom in atoms {
-    any number in numbers { number == atom }
-  }
 
   same_members(numbers, atoms)
   permutation_map(numbers, atoms, atom => keys.get(atom) else keys[0])
   prove identical(numbers.map(atom => keys.get(atom) else keys[0]), new_keys)
   prove identical(atoms.map(atom => keys.get(atom) else keys[0]), keys)
-  prove is_permutation(new_keys, keys)
-  prove every key in new_keys {
-    new_keys.count(other => other < key) == keys.count(other => other < key)
-  }
 }
 
 spec fn source_of(other: Neighbor, sources: [Size]) -> Neighbor {
@@ -105,25 +83,17 @@ proof fn neighbors_follow(
   require new_lists.size == sources.size, lists_neighbors(new_lists, renumbered.bonds)
   claim are_same_neighbors(new_lists, lists, sources)
 
-  prove is_shuffle(sources)
-
   uses_every_atom(sources)
   prove every atom, source in sources {
     is_permutation(new_lists[atom].map(other => source_of(other, sources)), lists[source])
   } by {
     mapped = new_lists[atom].map(other => source_of(other, sources))
-    prove every other in new_lists[atom] { lists[source].has(source_of(other, sources)) } by {
-      prove original.bond_between(source, sources[other.atom]) == other.kind
-    }
+    prove every other in new_lists[atom] { lists[source].has(source_of(other, sources)) }
 
     prove every other in lists[source] { mapped.has(other) } by {
       if sources.find(other.atom) is some(target) {
-        prove original.bond_between(source, other.atom) == other.kind
         prove renumbered.bond_between(atom, target) == other.kind
         prove new_lists[atom].has(Neighbor { atom: target, kind: other.kind })
-        if new_lists[atom].find(Neighbor { atom: target, kind: other.kind }) is some(at) {
-          prove mapped[at] == other
-        }
       }
     }
 
