@@ -13,11 +13,12 @@
 4. A molecule that's entered twice is always reported as a duplicate.
 5. A card lists exactly the balls and sticks that its model needs.
 6. A mistake in an entry is reported, and never turned into some other molecule.
+7. Catalogs keep codes, so a new release has to give each molecule the same code as before.
 
 ## Other rules
-- Catalogs keep codes, so a new release has to give each molecule the same code as before.
 - A symbol is a capital and any small letters. It needn't be a real element's, so R and X work.
 - Chemistry isn't checked: an atom may have any number of bonds, and no hydrogens are added.
+- A line ends with LF or CR LF. A CR by itself doesn't end one.
 - Only a whole line can be a comment, since `#` is also a triple bond.
 - An entry may have several `atoms` and `bonds` lines, in any order. Its atoms are numbered straight through.
 - A bond that's given twice is a mistake, and not a double bond.

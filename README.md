@@ -53,15 +53,20 @@ That prints:
 Each atom is bonded to the one before it, with `=` for a double bond and `#` for a triple: `HC#N`. Square brackets hold a branch: `HN[H]H`. A digit opens a ring, the same digit closes it, and it can then be used again: `C1CC1N1NN1`. The top of legacy/kit_codes.py has the details.
 
 ## How sure it is
-**Checked on every run.** The old reader recovers exactly the same atoms and bonds from every new code. It's proved that no card can be made without passing that check, and that the check passes only the same molecule renumbered. That every molecule does pass is only tested.
+**Checked on every run.** The old reader recovers exactly the same atoms and bonds from every new code. It's proved that no card can be made without passing that check, and that the check passes exactly when the reader found the same molecule, with its atoms in the order that the writer gave. That the writer and the reader always agree is only tested.
 
-**Proved.**
-- Two cards count as duplicates exactly when their codes are equal. Their molecules then have the same atoms and connections, which rests on the check above and on one that the reader read both codes alike.
-- A molecule has just the atoms and bonds that it was made from.
-- A model gets one ball for each atom, and one, two or three sticks for each single, double or triple bond.
+**Proved,** for every run that doesn't crash or go on forever.
+- Two cards count as duplicates exactly when their codes are equal. Their molecules then have the same atoms and connections, which rests on the check above and on one that the reader read both codes alike. Printing the list of duplicates and choosing the exit code are only tested.
+- Renumbering a molecule changes no atom's rank, whether at first or after the same atom is chosen to break a tie. Nor does it change which atoms are in the next tie to be broken. The proof stops there, short of the code itself.
+- Atoms and bonds are accepted as a molecule exactly when there's an atom, each bond joins two different atoms that exist, no bond is given twice, and all the atoms are in one piece. The molecule has just those atoms and bonds.
+- A word that's accepted as a bond is just its two numbers and its sign. An entry's molecule is made from all the atoms and bonds that were collected from its lines, or else from its only code. Collecting them is only tested.
+- A model gets one ball for each atom, and one, two or three sticks for each single, double or triple bond. A card's list of balls has each of its elements once, and its text about sticks gives their total and the number of each kind of bond. The order and wording of the balls, and putting these on the right card, are only tested.
 
 **Only tested.**
-- Renumbering never changes a code, so no duplicate is missed. The tests cover every skeleton of up to 7 atoms, random molecules against a search of all numberings, and cages whose unlike atoms look alike.
-- Reading the entries, laying out the report, the Python module, and passing values to and from it.
+- Renumbering never changes a code, so no duplicate is missed. What the proof leaves out is the search through the ties, its skipping of repeats, the ties that it leaves between identical branches, and the writer. The tests cover every skeleton of up to 7 atoms, random molecules against a search of all numberings, and cages of up to 80 atoms whose unlike atoms look alike.
+- A molecule keeps its code from one release to the next. About 90,000 entries' codes are pinned, in test/kept_codes.py and src/canonical.tests.
+- A damaged file is read as just what it says, or refused at the line of its first mistake. A second reader, written from this page, is the judge. The tests put about 25 different typos at each place in a sample file, and lose, repeat and join its lines. A typo that leaves a valid entry, such as `1=2` for `1-2`, can't be noticed.
+- The report's layout, which is compared with a plain count on random catalogs.
+- The Python module, and passing values to and from it.
 
 100,000 entries of up to 80 atoms take under 20 seconds, and a chain of 9,000 atoms takes about one. There's no limit on size, so a tangle that's built to have many false ties can take far longer.
