@@ -48,6 +48,16 @@ test mistake_in {
   "molecule x\natoms H H\nbonds 1-2 2=1" => "1: x: the bond between atoms 1 and 2 is given twice"
 }
 
+test "a comment or a name can't hide the lines that follow a lone CR" {
+  (input, line_number) = each(
+    ("# Week 1\rmolecule a\ratoms He\rmolecule b\ratoms He\r", 1),
+    ("molecule a\ratoms He\rmolecule b\natoms He\n", 1),
+    ("molecule ring\natoms C C C\nbonds 1-2 2-3\n# Close it\rbonds 3-1\n", 4),
+  )
+
+  expect mistake_in(input) == "{line_number}: the line has a line break that isn't LF or CR LF"
+}
+
 test "a code stands in for atoms and bonds" {
   expect parse("molecule x\ncode HC#N") == parse("molecule x\natoms H C N\nbonds 1-2 2#3")
   expect mistake_in("molecule x\ncode C1CC") == "2: ring 1 is never closed"
