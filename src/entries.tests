@@ -1,3 +1,4 @@
+import random
 import ./plain_reader { PlainEntry, Refused, plain_entries }
 import ./samples { entry_text, random_molecule }
 
@@ -56,6 +57,44 @@ test "a comment or a name can't hide the lines that follow a lone CR" {
   )
 
   expect mistake_in(input) == "{line_number}: the line has a line break that isn't LF or CR LF"
+}
+
+// An editor may start a new line at any of Unicode's line breaks.
+const line_breaks: List<Text> = [
+  "\n",
+  "\r\n",
+  "\r",
+  "\u{b}",
+  "\u{c}",
+  "\u{85}",
+  "\u{2028}",
+  "\u{2029}",
+]
+
+test "however its lines end, a file is read in full or refused" (seed: Int) {
+  var rng = random.new(seed), lines = List<Text>(), entered = List<(Text, Molecule)>()
+  for at in 0..rng.between(1, 3) {
+    (name, molecule) = ("m{at}", random_molecule(rng.below(1 << 32), 6))
+    entered.push((name, molecule))
+    for line in entry_text(name, molecule).lines() {
+      if rng.chance(0.3) { lines.push("# a comment") }
+      lines.push(line)
+    }
+  }
+
+  other_break = line_breaks[rng.below(line_breaks.size)]
+  share = [0.1, 0.5, 1.0][rng.below(3)]
+  var input = ""
+  for line in lines {
+    input.add("{line}{if rng.chance(share) { other_break } else { "\n" }}")
+  }
+
+  found = parse(input) catch _ {
+    expect not other_break.ends_with("\n")
+    return
+  }
+
+  expect found.map(entry => (entry.name, entry.molecule)) == entered
 }
 
 test "a code stands in for atoms and bonds" {
@@ -137,6 +176,8 @@ test "after any one slip, a file is read as what it says, or refused at the righ
     expect_plain_reading(before + [typo] + after)
     expect_plain_reading(before + [typo] + after[1..])
   }
+
+  for line_break in line_breaks { expect_plain_reading(concat([before, line_break, after])) }
 }
 
 type Damage = drop_line(u8) | copy_line(u8, u8) | join_lines(u8) | overwrite(u8, u8, u8)

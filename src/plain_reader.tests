@@ -12,7 +12,8 @@ pub fn plain_entries(input: [u8]) -> List<PlainEntry> {
     (if input.starts_with([0xef, 0xbb, 0xbf]) { input[3..] } else { input }).split('\n').list()
   var entries = List<PlainEntry>(), start = 0
   for at in 0..=lines.size {
-    if at < lines.size and (words_of(lines[at]).first() != "molecule" or lines[at].utf8() is none) {
+    if at < lines.size
+        and (words_of(lines[at]).first() != "molecule" or text_of(lines[at]) is none) {
       continue
     }
 
@@ -21,6 +22,16 @@ pub fn plain_entries(input: [u8]) -> List<PlainEntry> {
   }
 
   entries
+}
+
+// Returns none unless the bytes are text that any editor would show as one line.
+fn text_of(line: [u8]) -> Str? {
+  text = try line.utf8()
+  for letter in text.trim_chars(spaces).chars {
+    if Int(letter) is 10..=13 | 0x85 | 0x2028 | 0x2029 { return none }
+  }
+
+  text
 }
 
 fn words_of(line: [u8]) -> List<Text> {
@@ -32,7 +43,7 @@ fn read_entry(lines: [[u8]], start: Int, end: Int) -> PlainEntry? {
   var name: Text? = none, atoms = List<Element>(), bonds = List<Bond>(), coded = List<Molecule>()
   for at in start..end {
     refused = Refused { line_number: at + 1 }
-    line = lines[at].utf8() else fail refused
+    line = text_of(lines[at]) else fail refused
     words = words_of(line)
     if words.is_empty() or words[0].starts_with("#") { continue }
     if words[0] == "molecule" and words.size > 1 {
