@@ -18,7 +18,7 @@
 ## Other rules
 - A symbol is a capital and any small letters. It needn't be a real element's, so R and X work.
 - Chemistry isn't checked: an atom may have any number of bonds, and no hydrogens are added.
-- A line ends with LF or CR LF. A CR by itself doesn't end one.
+- A line ends with LF or CR LF. Any other line break inside a line is a mistake, even in a comment or a name. Those are a lone CR, a vertical tab, a form feed, U+0085, U+2028 and U+2029.
 - Only a whole line can be a comment, since `#` is also a triple bond.
 - An entry may have several `atoms` and `bonds` lines, in any order. Its atoms are numbered straight through.
 - A bond that's given twice is a mistake, and not a double bond.

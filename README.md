@@ -65,7 +65,7 @@ Each atom is bonded to the one before it, with `=` for a double bond and `#` for
 **Only tested.**
 - Renumbering never changes a code, so no duplicate is missed. What the proof leaves out is the search through the ties, its skipping of repeats, the ties that it leaves between identical branches, and the writer. The tests cover every skeleton of up to 7 atoms, random molecules against a search of all numberings, and cages of up to 80 atoms whose unlike atoms look alike.
 - A molecule keeps its code from one release to the next. About 90,000 entries' codes are pinned, in test/kept_codes.py and src/canonical.tests.
-- A damaged file is read as just what it says, or refused at the line of its first mistake. A second reader, written from this page, is the judge. The tests put about 25 different typos at each place in a sample file, and lose, repeat and join its lines. A typo that leaves a valid entry, such as `1=2` for `1-2`, can't be noticed.
+- A damaged file is read as just what it says, or refused at the line of its first mistake. A second reader, written from this page, is the judge. The tests put about 25 different typos at each place in a sample file, lose, repeat and join its lines, and end lines with every kind of line break. A typo that leaves a valid entry, such as `1=2` for `1-2`, can't be noticed.
 - The report's layout, which is compared with a plain count on random catalogs.
 - The Python module, and passing values to and from it.
 

@@ -26,6 +26,9 @@ pub fn parse(input: [u8]) -> List<Entry> {
   for bytes in (input.strip_prefix("\u{feff}") else input).split('\n') {
     line_number += 1
     line = bytes.trim().utf8() else fail Mistake { line_number, reason: "the line isn't UTF-8" }
+    if has_line_break(line) {
+      fail Mistake { line_number, reason: "the line has a line break that isn't LF or CR LF" }
+    }
 
     // Only a whole line can be a comment, since # is also a triple bond.
     if line.is_empty() or line.starts_with("#") { continue }
@@ -48,6 +51,12 @@ pub fn parse(input: [u8]) -> List<Entry> {
 
   if draft is some(last) { entries.push(last.finish()) }
   entries
+}
+
+// Editors disagree on whether these end a line, so there's no telling if what follows one belongs
+// to the comment or the name before it.
+fn has_line_break(line: Str) -> Bool {
+  line.chars.any(letter => letter is '\r' | '\u{b}' | '\u{c}' | '\u{85}' | '\u{2028}' | '\u{2029}')
 }
 
 fn Draft.add_line(edit self, keyword: Str, rest: Str, line_number: Int) {
