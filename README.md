@@ -60,7 +60,7 @@ Each atom is bonded to the one before it, with `=` for a double bond and `#` for
 - Renumbering a molecule changes no atom's rank, whether at first or after the same atom is chosen to break a tie. Nor does it change which atoms are in the next tie to be broken. The proof stops there, short of the code itself.
 - Atoms and bonds are accepted as a molecule exactly when there's an atom, each bond joins two different atoms that exist, no bond is given twice, and all the atoms are in one piece. The molecule has just those atoms and bonds.
 - A word that's accepted as a bond is just its two numbers and its sign. An entry's molecule is made from all the atoms and bonds that were collected from its lines, or else from its only code. Collecting them is only tested.
-- A model gets one ball for each atom, and one, two or three sticks for each single, double or triple bond. A card's list of balls has each of its elements once, and its text about sticks gives their total and the number of each kind of bond. The order and wording of the balls, and putting these on the right card, are only tested.
+- A model gets one ball for each atom, and one, two or three sticks for each single, double or triple bond. Each element's balls are counted once, and the text about sticks gives their total and the number of each kind of bond. Writing the balls' counts out as text, and putting both on the right card, are only tested.
 
 **Only tested.**
 - Renumbering never changes a code, so no duplicate is missed. What the proof leaves out is the search through the ties, its skipping of repeats, the ties that it leaves between identical branches, and the writer. The tests cover every skeleton of up to 7 atoms, random molecules against a search of all numberings, and cages of up to 80 atoms whose unlike atoms look alike.
@@ -69,4 +69,4 @@ Each atom is bonded to the one before it, with `=` for a double bond and `#` for
 - The report's layout, which is compared with a plain count on random catalogs.
 - The Python module, and passing values to and from it.
 
-100,000 entries of up to 80 atoms take under 20 seconds, and a chain of 9,000 atoms takes about one. There's no limit on size, so a tangle that's built to have many false ties can take far longer.
+100,000 entries take about 20 seconds if their sizes are spread up to 80 atoms, and a minute if they're all rings of that size. A hydrocarbon chain of 9,000 atoms takes about a second. There's no limit on size or time, and one molecule that's built from many different rings that look alike can take minutes or more, even with only 64 atoms. NOTES.md has examples.
