@@ -6,11 +6,11 @@
 //
 //   molecule water
 //   code O[H]H
+import ./lines { Line, Mistake, each_line }
 import ./molecule { Bond, BondKind, Element, Molecule }
 import ./old_module { read_molecule }
 
 pub data Entry { name: Text, line_number: Int, molecule: Molecule }
-pub data Mistake { line_number: Int, reason: Text }
 
 // An entry whose lines are still being read.
 type Draft {
@@ -22,59 +22,34 @@ type Draft {
 }
 
 pub fn parse(input: [u8]) -> List<Entry> {
-  var entries = List<Entry>(), draft: Draft? = none, line_number = 0
-  for bytes in (input.strip_prefix("\u{feff}") else input).split('\n') {
-    line_number += 1
-    line = bytes.trim().utf8() else fail Mistake { line_number, reason: "the line isn't UTF-8" }
-    if has_line_break(line) {
-      fail Mistake { line_number, reason: "the line has a line break that isn't LF or CR LF" }
-    }
-
-    // Only a whole line can be a comment, since # is also a triple bond.
-    if line.is_empty() or line.starts_with("#") { continue }
-
-    keyword = line.words().first() else panic("a line that isn't blank has a word")
-    rest = line[keyword.size..].trim()
-    if keyword == "molecule" {
+  var entries = List<Entry>(), draft: Draft? = none
+  each_line(input, line => {
+    if line.keyword == "molecule" {
       if draft is some(previous) { entries.push(previous.finish()) }
-      if rest.is_empty() {
-        fail Mistake { line_number, reason: "the molecule has no name" }
-      }
-
-      draft = Draft { name: rest, line_number }
+      if line.rest.is_empty() { fail line.mistake("the molecule has no name") }
+      draft = Draft { name: line.rest, line_number: line.number }
     } else if edit draft is some(current) {
-      current.add_line(keyword, rest, line_number)
+      current.add_line(line)
     } else {
-      fail Mistake { line_number, reason: "expected molecule and a name, but found {keyword}" }
+      fail line.mistake("expected molecule and a name, but found {line.keyword}")
     }
-  }
+  })
 
   if draft is some(last) { entries.push(last.finish()) }
   entries
 }
 
-// Editors disagree on whether these end a line, so there's no telling if what follows one belongs
-// to the comment or the name before it.
-fn has_line_break(line: Str) -> Bool {
-  line.chars.any(letter => letter is '\r' | '\u{b}' | '\u{c}' | '\u{85}' | '\u{2028}' | '\u{2029}')
-}
-
-fn Draft.add_line(edit self, keyword: Str, rest: Str, line_number: Int) {
-  match keyword {
-    "atoms" => for word in rest.words() {
-      reason = "{word} isn't a symbol such as C or Cl"
-      @atoms.push(Element.of(word) else fail Mistake { line_number, reason })
+fn Draft.add_line(edit self, line: Line) {
+  match line.keyword {
+    "atoms" => for word in line.rest.words() {
+      @atoms.push(Element.of(word) else fail line.mistake("{word} isn't a symbol such as C or Cl"))
     }
-    "bonds" => for word in rest.words() {
+    "bonds" => for word in line.rest.words() {
       reason = "{word} isn't a bond such as 1-2, 1=2 or 1#2"
-      @bonds.push(parse_bond(word) else fail Mistake { line_number, reason })
+      @bonds.push(parse_bond(word) else fail line.mistake(reason))
     }
-    "code" =>
-      @coded.push(read_molecule(rest) catch e { fail Mistake { line_number, reason: e.reason } })
-    else => fail Mistake {
-      line_number,
-      reason: "expected molecule, atoms, bonds or code, but found {keyword}",
-    }
+    "code" => @coded.push(read_molecule(line.rest) catch e { fail line.mistake(e.reason) })
+    else => fail line.mistake("expected molecule, atoms, bonds or code, but found {line.keyword}")
   }
 }
 
