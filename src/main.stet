@@ -1,4 +1,4 @@
-// molcode [FILE]
+// molcode [--kit KIT] [FILE]
 //
 // Reads molecules from the named file, or standard input if there's none, and prints their cards
 // and any duplicates.
@@ -8,14 +8,17 @@ import system
 import ./card { Card }
 import ./duplicates
 import ./entries { Entry }
+import ./kit { Kit, NoSticksLine }
+import ./lines { Mistake }
 import ./report { report }
 
 // Gives each molecule one code, however its atoms are numbered. Exits with 1 if two are the same.
 data Options {
   file: cli.File?,  // the molecules; standard input if it's left out
+  kit: cli.File?,   // what one box holds, to check the molecules against
 }
 
-Options is cli.Cli { file as "FILE" }
+Options is cli.Cli { file as "FILE", kit as "--kit KIT" }
 
 table Trouble | exit_code: u8 {
   bad_input   | 2
@@ -24,6 +27,18 @@ table Trouble | exit_code: u8 {
 }
 
 type Failure { trouble: Trouble, message: Text }
+
+fn read_kit(file: cli.File) -> Kit {
+  Kit.parse(io.read(file.path())) catch e {
+    message = match e {
+      io.Error(error) => "kit: {error}"
+      Mistake(mistake) => "kit line {mistake.line_number}: {mistake.reason}"
+      NoSticksLine(_) => "kit: it has no sticks line"
+    }
+
+    fail Failure { trouble: :bad_input, message }
+  }
+}
 
 fn read_entries(file: cli.File?) -> List<Entry> {
   input = io.reader_or_stdin(file?.path()).read_all() catch e {
@@ -44,6 +59,7 @@ fn card_for(entry: Entry) -> Card {
 
 // Returns true if there are duplicates.
 fn run(options: Options) -> Bool {
+  _kit = options.kit.map(file => read_kit(file))
   entered = read_entries(options.file)
   cards = entered.map(entry => card_for(entry))
   originals = duplicates.originals(cards)

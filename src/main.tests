@@ -1,6 +1,6 @@
 // These tests run the real main, and the real Python, on a simulated machine.
 import random
-import server/scenarios { CommandResult, run_command, start_command }
+import server/scenarios { CommandResult, run_command, start_command, write_file }
 import ./canonical
 import ./molecule { Molecule }
 import ./old_module { OldModule, Reading }
@@ -161,5 +161,29 @@ test "any catalog's report is just what a plain count gives" (seed: u32) with sc
       exit_code: if repeats.is_empty() { 0 } else { 1 },
       stdout: "{cards}{summary}{repeats.join("")}",
     }
+  })
+}
+
+test "a kit's mistake is reported before the entries are looked at" with scenarios {
+  (kit_text, stderr) = each(
+    (
+      "ball H count 4 takes 1\nball O count 1 takes 2\nball H count 2 takes 1\nsticks 4\n",
+      "molcode: kit line 3: ball H is given twice\n",
+    ),
+    ("ball H count 4 takes 1\n", "molcode: kit: it has no sticks line\n"),
+  )
+
+  with_tool(() => {
+    write_file("kit.txt", kit_text)
+    refusal = CommandResult { exit_code: 2, stderr }
+    expect run_command("--kit kit.txt", input: "molecule water\ncode HOH\n") == refusal
+    expect run_command("--kit kit.txt missing.txt") == refusal
+  })
+}
+
+test "a kit that can't be read is reported" with scenarios {
+  with_tool(() => {
+    expect run_command("--kit x water.txt")
+      == CommandResult { exit_code: 2, stderr: "molcode: kit: \"x\": no such file or folder\n" }
   })
 }
