@@ -8,9 +8,10 @@ import system
 import ./card { Card }
 import ./duplicates
 import ./entries { Entry }
+import ./fit { fits }
 import ./kit { Kit, NoSticksLine }
 import ./lines { Mistake }
-import ./report { report }
+import ./report { misfit_text, report }
 
 // Gives each molecule one code, however its atoms are numbered. Exits with 1 if two are the same.
 data Options {
@@ -27,6 +28,7 @@ table Trouble | exit_code: u8 {
 }
 
 type Failure { trouble: Trouble, message: Text }
+type MisfitsReported {}
 
 fn read_kit(file: cli.File) -> Kit {
   Kit.parse(io.read(file.path())) catch e {
@@ -50,6 +52,21 @@ fn read_entries(file: cli.File?) -> List<Entry> {
   }
 }
 
+fn check_fit(entered: [Entry], kit: Kit) {
+  claim succeeds == every entry in entered { fits(entry.molecule, kit) }
+
+  var has_misfits = false
+  for entry in entered {
+    for misfit in fit.misfits(entry.molecule, kit) {
+      // io.report would cut the line short after a long name, and lose the atom.
+      io.print_error("molcode: {misfit_text(entry, misfit, kit)}")
+      has_misfits = true
+    }
+  }
+
+  if has_misfits { fail MisfitsReported {} }
+}
+
 fn card_for(entry: Entry) -> Card {
   Card(entry.molecule) catch e {
     message = "line {entry.line_number}: the old reader misread the new code {e.code}: {e.reason}"
@@ -59,8 +76,9 @@ fn card_for(entry: Entry) -> Card {
 
 // Returns true if there are duplicates.
 fn run(options: Options) -> Bool {
-  _kit = options.kit.map(file => read_kit(file))
+  kit = options.kit.map(file => read_kit(file))
   entered = read_entries(options.file)
+  if kit is some(box) { check_fit(entered, box) }
   cards = entered.map(entry => card_for(entry))
   originals = duplicates.originals(cards)
   io.write_stdout(report(entered, cards, originals)) catch e {
@@ -73,7 +91,11 @@ fn run(options: Options) -> Bool {
 fn main() -> u8 {
   options = cli.read<Options>("molcode") catch e { return cli.report(e) }
   has_duplicates = run(options) catch e {
-    return io.report(e.trouble.exit_code, "molcode: {system.unquoted_line(e.message)}")
+    return match e {
+      Failure(failure) =>
+        io.report(failure.trouble.exit_code, "molcode: {system.unquoted_line(failure.message)}")
+      MisfitsReported(_) => Trouble.bad_input.exit_code
+    }
   }
 
   if has_duplicates { 1 } else { 0 }

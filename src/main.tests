@@ -4,12 +4,13 @@ import server/scenarios { CommandResult, run_command, start_command, write_file 
 import ./canonical
 import ./molecule { Molecule }
 import ./old_module { OldModule, Reading }
-import ./samples { bonds_of, entry_text, random_molecule, shuffled }
+import ./samples { bonds_of, entry_text, random_molecule, shuffled, student_box }
 
 const water = "molecule water\natoms O H H\nbonds 1-2 1-3\n"
 
 fn with_tool(scene: fn()) {
-  scenarios.run(main, autostart: false, files: [("water.txt", water)], scene)
+  files: [(Str, [u8])] = [("water.txt", water), ("kit.txt", student_box)]
+  scenarios.run(main, autostart: false, files: files, scene)
 }
 
 test "each molecule gets a card" with scenarios {
@@ -186,4 +187,53 @@ test "a kit that can't be read is reported" with scenarios {
     expect run_command("--kit x water.txt")
       == CommandResult { exit_code: 2, stderr: "molcode: kit: \"x\": no such file or folder\n" }
   })
+}
+
+fn expect_refusal(input: Str, stderr: Str) {
+  with_tool(() => {
+    expect run_command("--kit kit.txt", input: input) == CommandResult { exit_code: 2, stderr }
+  })
+}
+
+test "every misfit is reported, and no card is printed" with scenarios {
+  input = """
+    molecule methane
+    code HC[H][H]H
+
+    molecule water
+    atoms H H O
+    bonds 1-2 2-3
+    molecule acid
+    code Hcl
+    molecule thiol
+    code SC[H][H]H
+    molecule carbon
+    atoms C
+    """
+
+  stderr = """
+    molcode: line 4: water: atom 2 (H) has 2 sticks, but takes 1
+    molcode: line 4: water: atom 3 (O) has 1 stick, but takes 2
+    molcode: line 7: acid: atom 1 (Hcl) isn't in the kit
+    molcode: line 9: thiol: atom 1 (S) has 1 stick, but takes 2 or 4 or 6
+    molcode: line 11: carbon: atom 1 (C) has 0 sticks, but takes 4
+
+    """
+
+  expect_refusal(input, stderr)
+}
+
+test "any other mistake is reported alone, even after a misfit" with scenarios {
+  expect_refusal(
+    "molecule water\ncode HHO\nmolecule ethane\natoms C C\n",
+    "molcode: line 3: ethane: no bonds lead from atom 1 to atom 2\n",
+  )
+}
+
+test "a misfit's line is whole, with no commas in its numbers and no escapes" with scenarios {
+  name = "x".repeat(2000)
+  expect_refusal(
+    "{"\n".repeat(1000)}molecule {name}\u{1b}[2J\ncode H{"O".repeat(999)}C{"[H]".repeat(1000)}",
+    "molcode: line 1001: {name}\u{fffd}[2J: atom 1001 (C) has 1001 sticks, but takes 4\n",
+  )
 }

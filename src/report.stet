@@ -2,6 +2,8 @@
 import printf
 import ./card { Card }
 import ./entries { Entry }
+import ./fit { Misfit }
+import ./kit { Kit }
 import ./molecule { BondKind, Element, Molecule }
 import ./parts
 
@@ -90,4 +92,21 @@ fn sticks_text(molecule: Molecule) -> Text {
 
   total = parts.sticks(molecule)
   if bonds.is_empty() { "{total}" } else { "{total}, for {bonds.join(" and ")}" }
+}
+
+pub fn misfit_text(entry: Entry, misfit: Misfit, kit: Kit) -> Text {
+  element = entry.molecule.atoms[misfit.atom]
+  problem = if kit.balls.get(element) is some(ball) {
+    "has {stick_count(misfit.sticks)}, but takes {ball.takes.map(load => "{load}").join(" or ")}"
+  } else {
+    "isn't in the kit"
+  }
+
+  name = printf.replace_control_chars(entry.name)
+  "line {entry.line_number}: {name}: atom {misfit.atom + 1} ({element}) {problem}"
+}
+
+// Unlike with_noun, this writes no commas.
+fn stick_count(count: Int) -> Text {
+  if count == 1 { "1 stick" } else { "{count} sticks" }
 }

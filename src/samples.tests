@@ -1,6 +1,19 @@
-// Molecules for the tests.
+// Molecules and a kit for the tests.
 import random
 import ./molecule { Bond, BondKind, Element, Molecule }
+
+pub const student_box = """
+  # Student box
+  ball C count 6 takes 4
+  ball H count 14 takes 1
+  ball O count 2 takes 2
+  ball N count 1 takes 3 4
+  ball S count 1 takes 6 2 4
+  ball Cl count 2 takes 1
+  ball He count 1 takes 0
+  sticks 20
+
+  """
 
 pub fn bonds_of(molecule: Molecule) -> List<Bond> {
   molecule.bonds.map((pair, kind) => Bond { first: pair.0, second: pair.1, kind })
