@@ -6,6 +6,12 @@
 //
 //   molecule water
 //   code O[H]H
+//
+//   molecule ethanol
+//   code OCC
+//   fill
+import ./fit { can_fill, filled }
+import ./kit { Kit }
 import ./lines { Line, Mistake, each_line }
 import ./molecule { Bond, BondKind, Element, Molecule }
 import ./old_module { read_molecule }
@@ -19,27 +25,28 @@ type Draft {
   atoms: List<Element> = [],
   bonds: List<Bond> = [],
   coded: List<Molecule> = [],  // what its code lines spell
+  has_fill: Bool = false,
 }
 
-pub fn parse(input: [u8]) -> List<Entry> {
+pub fn parse(input: [u8], kit: Kit? = none) -> List<Entry> {
   var entries = List<Entry>(), draft: Draft? = none
   each_line(input, line => {
     if line.keyword == "molecule" {
-      if draft is some(previous) { entries.push(previous.finish()) }
+      if draft is some(previous) { entries.push(previous.finish(kit)) }
       if line.rest.is_empty() { fail line.mistake("the molecule has no name") }
       draft = Draft { name: line.rest, line_number: line.number }
     } else if edit draft is some(current) {
-      current.add_line(line)
+      current.add_line(line, kit)
     } else {
       fail line.mistake("expected molecule and a name, but found {line.keyword}")
     }
   })
 
-  if draft is some(last) { entries.push(last.finish()) }
+  if draft is some(last) { entries.push(last.finish(kit)) }
   entries
 }
 
-fn Draft.add_line(edit self, line: Line) {
+fn Draft.add_line(edit self, line: Line, kit: Kit?) {
   match line.keyword {
     "atoms" => for word in line.rest.words() {
       @atoms.push(Element.of(word) else fail line.mistake("{word} isn't a symbol such as C or Cl"))
@@ -49,30 +56,56 @@ fn Draft.add_line(edit self, line: Line) {
       @bonds.push(parse_bond(word) else fail line.mistake(reason))
     }
     "code" => @coded.push(read_molecule(line.rest) catch e { fail line.mistake(e.reason) })
-    else => fail line.mistake("expected molecule, atoms, bonds or code, but found {line.keyword}")
+    "fill" => {
+      if not line.rest.is_empty() { fail line.mistake("expected nothing after fill") }
+      if @has_fill { fail line.mistake("fill is given twice") }
+      if kit is not some(box) or not can_fill(box) {
+        fail line.mistake("fill needs a kit whose H takes 1")
+      }
+
+      @has_fill = true
+    }
+    else => {
+      others = if kit is none { "bonds or code" } else { "bonds, code or fill" }
+      fail line.mistake("expected molecule, atoms, {others}, but found {line.keyword}")
+    }
   }
 }
 
-fn Draft.finish(self) -> Entry {
+fn Draft.finish(self, kit: Kit?) -> Entry {
+  // The molecule is filled if the entry asks for that, and is otherwise just as it was entered.
+  claim if succeeds {
+    @molecule() returns entered
+      and if @has_fill {
+        kit is some(box) and identical(result.molecule, filled(entered, box))
+      } else {
+        identical(result.molecule, entered)
+      }
+  }
+
+  var molecule = @molecule()
+  if @has_fill {
+    molecule = filled(molecule, kit else panic("a fill line is refused without a kit"))
+  }
+
+  Entry { name: @name, line_number: @line_number, molecule }
+}
+
+fn Draft.molecule(self) -> Molecule {
   // Nothing that the entry's lines gave is left out of its molecule.
   claim if succeeds {
     if @coded.is_empty() {
-      identical(result.molecule, Molecule(@atoms, @bonds))
+      identical(result, Molecule(@atoms, @bonds))
     } else {
-      @coded.size == 1
-        and identical(result.molecule, @coded[0])
-        and @atoms.is_empty()
-        and @bonds.is_empty()
+      @coded.size == 1 and identical(result, @coded[0]) and @atoms.is_empty() and @bonds.is_empty()
     }
   }
 
-  molecule = match @coded {
+  match @coded {
     [] => Molecule(@atoms, @bonds) catch flaw { fail @mistake("{flaw}") }
     [only] if @atoms.is_empty() and @bonds.is_empty() => only
     else => fail @mistake("give either one code, or atoms and bonds")
   }
-
-  Entry { name: @name, line_number: @line_number, molecule }
 }
 
 fn Draft.mistake(self, reason: Str) -> Mistake {

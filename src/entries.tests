@@ -1,6 +1,6 @@
 import random
 import ./plain_reader { PlainEntry, Refused, plain_entries }
-import ./samples { entry_text, random_molecule }
+import ./samples { entry_text, random_molecule, student_box }
 
 test "entries can have comments, and spread their atoms and bonds over lines" {
   input = """
@@ -31,10 +31,12 @@ test "any molecule is read as it was entered" (seed: Int) {
   expect parse(entry_text("x", molecule)) == [Entry { name: "x", line_number: 1, molecule }]
 }
 
-fn mistake_in(input: Str) -> Text {
-  _ = parse(input) catch e { return "{e.line_number}: {e.reason}" }
+fn mistake_with(input: Str, kit: Kit?) -> Text {
+  _ = parse(input, kit) catch e { return "{e.line_number}: {e.reason}" }
   "none"
 }
+
+fn mistake_in(input: Str) -> Text { mistake_with(input, none) }
 
 test mistake_in {
   ""                                     => "none"
@@ -106,6 +108,39 @@ test "a code stands in for atoms and bonds" {
 test "a code can't be mixed with anything else" {
   expect mistake_in("molecule x\ncode CCC\n{each("code CCC", "atoms H", "bonds 1-3")}")
     == "1: x: give either one code, or atoms and bonds"
+}
+
+test "fill can be anywhere in an entry, and fills only that entry" {
+  lines = each(
+    "fill\natoms C O\nbonds 1=2",
+    "atoms C\n fill \natoms O\nbonds 1=2",
+    "fill\ncode C=O",
+    "code C=O\nfill",
+  )
+
+  found = parse("molecule x\n{lines}\nmolecule y\ncode C=O", Kit.parse(student_box))
+  expect found.map(entry => entry.molecule.atoms.join(" ")) == ["C O H H", "C O"]
+}
+
+fn mistake_with_kit(input: Str) -> Text { mistake_with(input, Kit.parse(student_box)) }
+
+test mistake_with_kit {
+  "fill\nmolecule x\ncode C"             => "1: expected molecule and a name, but found fill"
+  "molecule x\ncode C\nfill H"           => "3: expected nothing after fill"
+  "molecule x\nfill\ncode C\nfill"       => "4: fill is given twice"
+  "molecule x\nfill"                     => "1: x: it has no atoms"
+  "molecule x\natoms C C\nfill"          => "1: x: no bonds lead from atom 1 to atom 2"
+  "molecule x\natoms C\nbonds 1-2\nfill" => "1: x: a bond names atom 2, but there's no such atom"
+  "molecule x\nfil"                      => "2: expected molecule, atoms, bonds, code or fill, but found fil"
+}
+
+test "fill needs a kit whose H takes 1, even if there's nothing to add" {
+  input = "molecule helium\natoms He\nfill"
+  mistake = "3: fill needs a kit whose H takes 1"
+  expect mistake_in(input) == mistake
+  expect mistake_with(input, Kit.parse("sticks 1")) == mistake
+  expect mistake_with(input, Kit.parse("sticks 1\nball H count 1 takes 0 2")) == mistake
+  expect mistake_with(input, Kit.parse("sticks 1\nball H count 1 takes 0 1")) == "none"
 }
 
 test "a bond is two numbers from 1 up, with one sign between them" {

@@ -1,4 +1,4 @@
-// Checks a molecule's atoms against the balls of a kit.
+// Checks a molecule's atoms against the balls of a kit, and fills them with hydrogens.
 import ./kit { Kit }
 import ./molecule { Molecule }
 
@@ -60,4 +60,18 @@ pub fn misfits(molecule: Molecule, kit: Kit) -> List<Misfit> {
   }
 
   found
+}
+
+pub fn can_fill(kit: Kit) -> Bool { kit.balls.get("H") is some(ball) and ball.takes.has(1) }
+
+// The entered atoms keep their numbers, and the new hydrogens come after them.
+pub fn filled(molecule: Molecule, kit: Kit) -> Molecule {
+  var whole = copy molecule
+  for atom, sticks in sticks_held(molecule) {
+    ball = kit.balls.get(molecule.atoms[atom]) else continue
+    load = ball.takes.first_where(each => each >= sticks) else continue
+    for _ in sticks..load { whole.attach("H", atom) }
+  }
+
+  whole
 }

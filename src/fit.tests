@@ -1,3 +1,4 @@
+import ./canonical
 import ./old_module { read_molecule }
 import ./samples { student_box }
 
@@ -17,4 +18,31 @@ test misfits_in {
   "HeHe"      => [(0, 1), (1, 1)]
   "HBr"       => [(1, 1)]
   "N#S[#N]#N" => [(1, 9)]
+}
+
+fn filled_code(code: Str) -> Text {
+  canonical.spell(filled(read_molecule(code), Kit.parse(student_box))).code
+}
+
+test filled_code {
+  "OCC"       => "HOC[H][H]C[H][H]H"
+  "C#N"       => "HC#N"
+  "S"         => "HSH"
+  "O=SO"      => "HOS[H]=O"
+  "HN[H][H]H" => "HN[H][H]H"
+  "H"         => "HH"
+  "He"        => "He"
+  "Br"        => "Br"
+  "O#N"       => "N#O"
+}
+
+test "an atom that holds too many sticks, or isn't in the kit, keeps its number" {
+  kit = Kit.parse(student_box)
+  expect misfits(filled(read_molecule("CC[C][Br]=O"), kit), kit)
+    == [Misfit { atom: 1, sticks: 5 }, Misfit { atom: 3, sticks: 1 }]
+}
+
+test "the new hydrogens aren't filled in turn" {
+  kit = Kit.parse("ball H count 1 takes 1 2\nball X count 1 takes 12\nsticks 1")
+  expect filled(read_molecule("X"), kit) == read_molecule("X{"[H]".repeat(12)}")
 }

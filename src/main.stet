@@ -42,12 +42,12 @@ fn read_kit(file: cli.File) -> Kit {
   }
 }
 
-fn read_entries(file: cli.File?) -> List<Entry> {
+fn read_entries(file: cli.File?, kit: Kit?) -> List<Entry> {
   input = io.reader_or_stdin(file?.path()).read_all() catch e {
     fail Failure { trouble: :bad_input, message: "{e}" }
   }
 
-  entries.parse(input) catch e {
+  entries.parse(input, kit) catch e {
     fail Failure { trouble: :bad_input, message: "line {e.line_number}: {e.reason}" }
   }
 }
@@ -77,7 +77,7 @@ fn card_for(entry: Entry) -> Card {
 // Returns true if there are duplicates.
 fn run(options: Options) -> Bool {
   kit = options.kit.map(file => read_kit(file))
-  entered = read_entries(options.file)
+  entered = read_entries(options.file, kit)
   if kit is some(box) { check_fit(entered, box) }
   cards = entered.map(entry => card_for(entry))
   originals = duplicates.originals(cards)

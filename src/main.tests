@@ -198,8 +198,8 @@ fn expect_refusal(input: Str, stderr: Str) {
 test "every misfit is reported, and no card is printed" with scenarios {
   input = """
     molecule methane
-    code HC[H][H]H
-
+    code C
+    fill
     molecule water
     atoms H H O
     bonds 1-2 2-3
@@ -207,6 +207,9 @@ test "every misfit is reported, and no card is printed" with scenarios {
     code Hcl
     molecule thiol
     code SC[H][H]H
+    molecule crowded
+    code CC[C][C]=O
+    fill
     molecule carbon
     atoms C
     """
@@ -216,7 +219,8 @@ test "every misfit is reported, and no card is printed" with scenarios {
     molcode: line 4: water: atom 3 (O) has 1 stick, but takes 2
     molcode: line 7: acid: atom 1 (Hcl) isn't in the kit
     molcode: line 9: thiol: atom 1 (S) has 1 stick, but takes 2 or 4 or 6
-    molcode: line 11: carbon: atom 1 (C) has 0 sticks, but takes 4
+    molcode: line 11: crowded: atom 2 (C) has 5 sticks, but takes 4
+    molcode: line 14: carbon: atom 1 (C) has 0 sticks, but takes 4
 
     """
 
@@ -225,8 +229,8 @@ test "every misfit is reported, and no card is printed" with scenarios {
 
 test "any other mistake is reported alone, even after a misfit" with scenarios {
   expect_refusal(
-    "molecule water\ncode HHO\nmolecule ethane\natoms C C\n",
-    "molcode: line 3: ethane: no bonds lead from atom 1 to atom 2\n",
+    "molecule water\natoms H H O\nbonds 1-2 2-3\nmolecule ethane\natoms C C\nfill\n",
+    "molcode: line 4: ethane: no bonds lead from atom 1 to atom 2\n",
   )
 }
 
@@ -236,4 +240,21 @@ test "a misfit's line is whole, with no commas in its numbers and no escapes" wi
     "{"\n".repeat(1000)}molecule {name}\u{1b}[2J\ncode H{"O".repeat(999)}C{"[H]".repeat(1000)}",
     "molcode: line 1001: {name}\u{fffd}[2J: atom 1001 (C) has 1001 sticks, but takes 4\n",
   )
+}
+
+test "without a kit, fill is a mistake" with scenarios {
+  stderr = "molcode: line 3: fill needs a kit whose H takes 1\n"
+  with_tool(() => {
+    expect run_command("", input: "molecule methane\natoms C\nfill\n")
+      == CommandResult { exit_code: 2, stderr }
+  })
+}
+
+test "a filled entry is a duplicate of the molecule typed in full" with scenarios {
+  with_tool(() => {
+    result = run_command("--kit kit.txt", input: water + "molecule ice\natoms O\nfill\n")
+    expect result.exit_code == 1
+    expect result.stdout.contains("ice (line 4)\n  code    HOH\n  balls   2 H, 1 O\n")
+    expect result.stdout.contains("  ice (line 4) is the same as water (line 1)\n")
+  })
 }

@@ -173,6 +173,15 @@ spec fn stays_on_one_side(is_reached: [Bool], pairs: [(Size, Size)]) -> Bool {
   }
 }
 
+// Adds an atom, with a single bond to one that's already there.
+pub fn Molecule.attach(edit self, element: Element, to: Size) {
+  require to < @atoms.size
+
+  size = @atoms.size
+  @bonds[(to, size)] = :single
+  @atoms.push(element)
+}
+
 pub fn Molecule.bond_between(self, first: Size, second: Size) -> BondKind? {
   claim result == @bonds.get((min(first, second), max(first, second)))
 
