@@ -4,8 +4,8 @@ import ./card { Card }
 import ./entries { Entry }
 import ./fit { Misfit }
 import ./kit { Kit }
-import ./molecule { BondKind, Element, Molecule }
-import ./parts
+import ./molecule { BondKind, Element }
+import ./parts { Parts }
 
 // For each entry, `cards` has its card, and `originals` the first entry with the same molecule.
 pub fn report(entries: [Entry], cards: [Card], originals: [Size]) -> Text {
@@ -25,11 +25,12 @@ pub fn report(entries: [Entry], cards: [Card], originals: [Size]) -> Text {
 }
 
 fn card_text(entry: Entry, card: Card) -> Text {
+  parts = Parts.of(card.entered)
   """
     {title(entry)}
       code    {card.code}
-      balls   {balls_text(card.entered)}
-      sticks  {sticks_text(card.entered)}
+      balls   {balls_text(parts)}
+      sticks  {sticks_text(parts)}
 
     """
 }
@@ -39,25 +40,21 @@ fn title(entry: Entry) -> Text {
   "{printf.replace_control_chars(entry.name)} (line {entry.line_number})"
 }
 
-fn balls_text(molecule: Molecule) -> Text {
-  listed_balls(molecule).map(ball => "{ball.value} {ball.key}").join(", ")
+fn balls_text(parts: Parts) -> Text {
+  listed_balls(parts).map(ball => "{ball.value} {ball.key}").join(", ")
 }
 
 // Lists carbon, then hydrogen, and then the rest in alphabetical order.
-fn listed_balls(molecule: Molecule) -> List<MapEntry<Element, Int>> {
-  // Each of the molecule's elements is listed once, with a ball for each of its atoms.
-  claim every element in molecule.atoms {
+fn listed_balls(parts: Parts) -> List<MapEntry<Element, Int>> {
+  // Each element is listed once, with all of its balls.
+  claim every element, _ in parts.balls {
     any ball in result { ball.key == element }
   }
 
   claim result.all_distinct(ball => ball.key)
-  claim every ball in result {
-    ball.value > 0 and ball.value == molecule.atoms.count(atom => atom == ball.key)
-  }
+  claim every ball in result { ball.value > 0 and parts.balls.get(ball.key) == ball.value }
 
-  parts.balls(molecule)
-    .entry_list()
-    .sorted_by(ball => (ball.key != "C", ball.key != "H", ball.key[..]))
+  parts.balls.entry_list().sorted_by(ball => (ball.key != "C", ball.key != "H", ball.key[..]))
 }
 
 // Says how many bonds there are of one kind, or nothing if there are none.
@@ -66,16 +63,16 @@ spec fn mention(count: Int, noun: Str) -> [[u8]] {
   [decimal_with_commas(count) + " " + noun + if count == 1 { "" } else { "s" }]
 }
 
-fn sticks_text(molecule: Molecule) -> Text {
-  spec singles = parts.bond_count(molecule, :single)
-  spec doubles = parts.bond_count(molecule, :double)
-  spec triples = parts.bond_count(molecule, :triple)
+fn sticks_text(parts: Parts) -> Text {
+  spec singles = parts.bond_count(:single)
+  spec doubles = parts.bond_count(:double)
+  spec triples = parts.bond_count(:triple)
   spec mentions = mention(singles, "single bond")
     + mention(doubles, "double bond")
     + mention(triples, "triple bond")
   claim result
     == signed_decimal(singles + 2 * doubles + 3 * triples)
-      + if molecule.bonds.is_empty() { "" } else { ", for " + mentions.join(" and ") }
+      + if singles + doubles + triples == 0 { "" } else { ", for " + mentions.join(" and ") }
 
   var bonds = List<Text>()
   for at, kind in BondKind.all {
@@ -84,13 +81,13 @@ fn sticks_text(molecule: Molecule) -> Text {
         + (if at > 1 { mention(doubles, "double bond") } else { [] })
         + (if at > 2 { mention(triples, "triple bond") } else { [] })
 
-    count = parts.bond_count(molecule, kind)
+    count = parts.bond_count(kind)
     if count > 0 {
       bonds.push(count.with_noun("{kind.name} bond", "{kind.name} bonds"))
     }
   }
 
-  total = parts.sticks(molecule)
+  total = parts.sticks()
   if bonds.is_empty() { "{total}" } else { "{total}, for {bonds.join(" and ")}" }
 }
 

@@ -1,6 +1,6 @@
 import ./old_module { read_molecule }
 
-fn sticks_of(code: Str) -> Text { sticks_text(read_molecule(code)) }
+fn sticks_of(code: Str) -> Text { sticks_text(Parts.of(read_molecule(code))) }
 
 test sticks_of {
   "He"              => "0"
@@ -11,7 +11,7 @@ test sticks_of {
   "N#CC[H]=C[H]C#N" => "12, for 4 single bonds and 1 double bond and 2 triple bonds"
 }
 
-fn balls_of(code: Str) -> Text { balls_text(read_molecule(code)) }
+fn balls_of(code: Str) -> Text { balls_text(Parts.of(read_molecule(code))) }
 
 test balls_of {
   "HC#N"              => "1 C, 1 H, 1 N"
