@@ -81,7 +81,7 @@ fn run(options: Options) -> Bool {
   if kit is some(box) { check_fit(entered, box) }
   cards = entered.map(entry => card_for(entry))
   originals = duplicates.originals(cards)
-  io.write_stdout(report(entered, cards, originals)) catch e {
+  io.write_stdout(report(entered, cards, originals, kit)) catch e {
     fail Failure { trouble: :lost_output, message: "the output is incomplete: {e}" }
   }
 

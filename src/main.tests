@@ -258,3 +258,10 @@ test "a filled entry is a duplicate of the molecule typed in full" with scenario
     expect result.stdout.contains("  ice (line 4) is the same as water (line 1)\n")
   })
 }
+
+test "with a kit, a card ends with its boxes" with scenarios {
+  with_tool(() => {
+    result = run_command("--kit kit.txt", input: "molecule chloroform\ncode ClC[Cl]Cl\nfill\n")
+    expect result.stdout.contains("bonds\n  boxes   2, as one is short of 1 Cl\n\n1 molecule,")
+  })
+}

@@ -1,5 +1,6 @@
 // Lays out what the command prints.
 import printf
+import ./boxes { fewest_boxes }
 import ./card { Card }
 import ./entries { Entry }
 import ./fit { Misfit }
@@ -8,12 +9,12 @@ import ./molecule { BondKind, Element }
 import ./parts { Parts }
 
 // For each entry, `cards` has its card, and `originals` the first entry with the same molecule.
-pub fn report(entries: [Entry], cards: [Card], originals: [Size]) -> Text {
+pub fn report(entries: [Entry], cards: [Card], originals: [Size], kit: Kit?) -> Text {
   require entries.size == cards.size == originals.size
 
   var text = "", duplicates = List<Text>()
   for at, entry in entries {
-    text.add("{card_text(entry, cards[at])}\n")
+    text.add("{card_text(entry, cards[at], kit)}\n")
     if originals[at] != at {
       duplicates.push("  {title(entry)} is the same as {title(entries[originals[at]])}\n")
     }
@@ -24,15 +25,14 @@ pub fn report(entries: [Entry], cards: [Card], originals: [Size]) -> Text {
   "{text}{molecule_count}, {duplicate_count}\n{duplicates.join("")}"
 }
 
-fn card_text(entry: Entry, card: Card) -> Text {
-  parts = Parts.of(card.entered)
-  """
-    {title(entry)}
-      code    {card.code}
-      balls   {balls_text(parts)}
-      sticks  {sticks_text(parts)}
+fn card_text(entry: Entry, card: Card, kit: Kit?) -> Text {
+  "{title(entry)}\n  code    {card.code}\n{parts_text(Parts.of(card.entered), kit)}"
+}
 
-    """
+fn parts_text(parts: Parts, kit: Kit?) -> Text {
+  var text = "  balls   {balls_text(parts)}\n  sticks  {sticks_text(parts)}\n"
+  if kit is some(box) { text.add("  boxes   {boxes_text(parts, box)}\n") }
+  text
 }
 
 // Two entries may have one name, so the line tells them apart.
@@ -89,6 +89,23 @@ fn sticks_text(parts: Parts) -> Text {
 
   total = parts.sticks()
   if bonds.is_empty() { "{total}" } else { "{total}, for {bonds.join(" and ")}" }
+}
+
+fn boxes_text(parts: Parts, kit: Kit) -> Text {
+  boxes = fewest_boxes(parts, kit)
+  if boxes <= 1 { "{boxes}" } else { "{boxes}, as one is short of {shortage_text(parts, kit)}" }
+}
+
+// Says what one box lacks.
+fn shortage_text(parts: Parts, kit: Kit) -> Text {
+  var lacking = List<Text>()
+  for ball in listed_balls(parts) {
+    short = ball.value - kit.balls[ball.key].count
+    if short > 0 { lacking.push("{short} {ball.key}") }
+  }
+
+  if parts.sticks() > kit.sticks { lacking.push(stick_count(parts.sticks() - kit.sticks)) }
+  lacking.join(", ")
 }
 
 pub fn misfit_text(entry: Entry, misfit: Misfit, kit: Kit) -> Text {
