@@ -265,3 +265,182 @@ test "with a kit, a card ends with its boxes" with scenarios {
     expect result.stdout.contains("bonds\n  boxes   2, as one is short of 1 Cl\n\n1 molecule,")
   })
 }
+
+test "all models at once has each different molecule once" with scenarios {
+  lesson = """
+    molecule ethanol
+    atoms C C O H H H H H H
+    bonds 1-2 2-3 1-4 1-5 1-6 2-7 2-8 3-9
+
+    molecule alcohol
+    code OCC
+    fill
+
+    molecule ether
+    fill
+    atoms C O C
+    bonds 1-2 2-3
+
+    """
+
+  stdout = """
+    ethanol (line 1)
+      code    HOC[H][H]C[H][H]H
+      balls   2 C, 6 H, 1 O
+      sticks  8, for 8 single bonds
+      boxes   1
+
+    alcohol (line 5)
+      code    HOC[H][H]C[H][H]H
+      balls   2 C, 6 H, 1 O
+      sticks  8, for 8 single bonds
+      boxes   1
+
+    ether (line 9)
+      code    HC[H][H]OC[H][H]H
+      balls   2 C, 6 H, 1 O
+      sticks  8, for 8 single bonds
+      boxes   1
+
+    3 molecules, 1 duplicate
+      alcohol (line 5) is the same as ethanol (line 1)
+
+    all models at once
+      balls   4 C, 12 H, 2 O
+      sticks  16, for 16 single bonds
+      boxes   1
+
+    """
+
+  with_tool(() => {
+    write_file("lesson.txt", lesson)
+    expect run_command("--kit kit.txt lesson.txt") == CommandResult { exit_code: 1, stdout }
+  })
+}
+
+fn expect_cards(input: Str, stdout: Str) {
+  with_tool(() => {
+    expect run_command("--kit kit.txt", input: input) == CommandResult { stdout }
+  })
+}
+
+test "the models share their boxes' parts" with scenarios {
+  input = """
+    molecule hexane
+    code CCCCCC
+    fill
+    molecule octane
+    code CCCCCCCC
+    fill
+    molecule phenol
+    code OC1=CC=CC=C1
+    fill
+    molecule toluene
+    code CC1=CC=CC=C1
+    fill
+
+    """
+
+  stdout = """
+    hexane (line 1)
+      code    HC[H][H]C[H][H]C[H][H]C[H][H]C[H][H]C[H][H]H
+      balls   6 C, 14 H
+      sticks  19, for 19 single bonds
+      boxes   1
+
+    octane (line 4)
+      code    HC[H][H]C[H][H]C[H][H]C[H][H]C[H][H]C[H][H]C[H][H]C[H][H]H
+      balls   8 C, 18 H
+      sticks  25, for 25 single bonds
+      boxes   2, as one is short of 2 C, 4 H, 5 sticks
+
+    phenol (line 7)
+      code    HOC1=C[H]C[H]=C[H]C[H]=C1H
+      balls   6 C, 6 H, 1 O
+      sticks  16, for 10 single bonds and 3 double bonds
+      boxes   1
+
+    toluene (line 10)
+      code    HC=1C[H]=C[H]C[=C[H]C1H]C[H][H]H
+      balls   7 C, 8 H
+      sticks  18, for 12 single bonds and 3 double bonds
+      boxes   2, as one is short of 1 C
+
+    4 molecules, 0 duplicates
+
+    all models at once
+      balls   27 C, 46 H, 1 O
+      sticks  78, for 66 single bonds and 6 double bonds
+      boxes   5, as one is short of 21 C, 32 H, 58 sticks
+
+    """
+
+  expect_cards(input, stdout)
+}
+
+test "each atom is filled to the least number that its ball takes" with scenarios {
+  input = """
+    molecule hydrogen sulfide
+    atoms S
+    fill
+    molecule sulfur with three
+    code O=SO
+    fill
+    molecule ammonium
+    code HN[H][H]H
+    fill
+    molecule hydrogen
+    atoms H
+    fill
+    molecule helium
+    atoms He
+    fill
+
+    """
+
+  stdout = """
+    hydrogen sulfide (line 1)
+      code    HSH
+      balls   2 H, 1 S
+      sticks  2, for 2 single bonds
+      boxes   1
+
+    sulfur with three (line 4)
+      code    HOS[H]=O
+      balls   2 H, 2 O, 1 S
+      sticks  5, for 3 single bonds and 1 double bond
+      boxes   1
+
+    ammonium (line 7)
+      code    HN[H][H]H
+      balls   4 H, 1 N
+      sticks  4, for 4 single bonds
+      boxes   1
+
+    hydrogen (line 10)
+      code    HH
+      balls   2 H
+      sticks  1, for 1 single bond
+      boxes   1
+
+    helium (line 13)
+      code    He
+      balls   1 He
+      sticks  0
+      boxes   1
+
+    5 molecules, 0 duplicates
+
+    all models at once
+      balls   10 H, 1 He, 1 N, 2 O, 2 S
+      sticks  12, for 10 single bonds and 1 double bond
+      boxes   2, as one is short of 1 S
+
+    """
+
+  expect_cards(input, stdout)
+}
+
+test "with no entries, there are no totals" with scenarios {
+  expect_cards("", "0 molecules, 0 duplicates\n")
+}

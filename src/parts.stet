@@ -7,6 +7,8 @@ pub type Parts {
 }
   claim every _, count in @balls { count > 0 }
 
+pub fn Parts.new() -> Parts { Parts {} }
+
 pub fn Parts.of(molecule: Molecule) -> Parts {
   // There's one ball for each atom, and no element is listed that the molecule doesn't have.
   claim every element in molecule.atoms { result.balls.has(element) }
@@ -19,7 +21,7 @@ pub fn Parts.of(molecule: Molecule) -> Parts {
   // No bond is left without a stick.
   claim result.sticks() >= molecule.bonds.size
 
-  var parts = Parts {}
+  var parts = Parts()
   parts.add(molecule)
   parts
 }

@@ -22,7 +22,24 @@ pub fn report(entries: [Entry], cards: [Card], originals: [Size], kit: Kit?) -> 
 
   molecule_count = entries.size.with_noun("molecule", "molecules")
   duplicate_count = duplicates.size.with_noun("duplicate", "duplicates")
-  "{text}{molecule_count}, {duplicate_count}\n{duplicates.join("")}"
+  text.add("{molecule_count}, {duplicate_count}\n{duplicates.join("")}")
+  if kit is not none and not cards.is_empty() {
+    text.add("\nall models at once\n{parts_text(pooled_parts(cards, originals), kit)}")
+  }
+
+  text
+}
+
+// The parts for one model of each different molecule.
+fn pooled_parts(cards: [Card], originals: [Size]) -> Parts {
+  require cards.size == originals.size
+
+  var parts = Parts()
+  for at, card in cards {
+    if originals[at] == at { parts.add(card.entered) }
+  }
+
+  parts
 }
 
 fn card_text(entry: Entry, card: Card, kit: Kit?) -> Text {
