@@ -1,6 +1,6 @@
 import random
-import ./plain_reader { PlainEntry, Refused, plain_entries }
-import ./samples { entry_text, random_molecule, student_box }
+import ./plain_reader { PlainEntry, Refused, plain_entries, plain_kit }
+import ./samples { entry_text, line_breaks, random_molecule, slips_at, student_box }
 
 test "entries can have comments, and spread their atoms and bonds over lines" {
   input = """
@@ -60,18 +60,6 @@ test "a comment or a name can't hide the lines that follow a lone CR" {
 
   expect mistake_in(input) == "{line_number}: the line has a line break that isn't LF or CR LF"
 }
-
-// An editor may start a new line at any of Unicode's line breaks.
-const line_breaks: List<Text> = [
-  "\n",
-  "\r\n",
-  "\r",
-  "\u{b}",
-  "\u{c}",
-  "\u{85}",
-  "\u{2028}",
-  "\u{2029}",
-]
 
 test "however its lines end, a file is read in full or refused" (seed: Int) {
   var rng = random.new(seed), lines = List<Text>(), entered = List<(Text, Molecule)>()
@@ -179,9 +167,10 @@ const catalog = """
   """
 
 // Expects the molecules that the text says, or else a refusal at the line of its first mistake.
-fn expect_plain_reading(input: [u8]) {
-  expected = plain_entries(input) catch Refused(refused) {
-    _ = parse(input) catch mistake {
+fn expect_plain_reading(input: [u8], kit_text: Str? = none) {
+  (kit, second_kit) = (kit_text.map(text => Kit.parse(text)), kit_text.map(text => plain_kit(text)))
+  expected = plain_entries(input, second_kit) catch Refused(refused) {
+    _ = parse(input, kit) catch mistake {
       expect mistake.line_number == refused.line_number
       return
     }
@@ -189,7 +178,7 @@ fn expect_plain_reading(input: [u8]) {
     panic("a mistake on line {refused.line_number} was accepted in: {input.utf8_lossy()}")
   }
 
-  expect parse(input).map(entry => {
+  expect parse(input, kit).map(entry => {
     PlainEntry { name: entry.name, line_number: entry.line_number, molecule: entry.molecule }
   }) == expected
 }
@@ -199,20 +188,16 @@ test "the catalog that gets damaged is sound" {
   expect_plain_reading(catalog)
 }
 
-// One byte of each kind that the format knows, and some that it doesn't.
-const typos: List<u8> = concat(["012-=#+,._ \t\r\nCcl[]<>()\u{b}", [0, 0xa0, 0xff]])
-
 test "after any one slip, a file is read as what it says, or refused at the right line" {
   at = each(0..catalog.size)
-  (before, after) = (catalog.bytes[..at], catalog.bytes[at..])
-  expect_plain_reading(before)
-  expect_plain_reading(before + after[1..])
-  for typo in typos {
-    expect_plain_reading(before + [typo] + after)
-    expect_plain_reading(before + [typo] + after[1..])
-  }
+  for damaged in slips_at(at, catalog) { expect_plain_reading(damaged) }
+}
 
-  for line_break in line_breaks { expect_plain_reading(concat([before, line_break, after])) }
+const lesson = "molecule x\nfill\natoms S N H\nbonds 1=2 1-3\n\nmolecule y\ncode OC1CC1\nfill\n"
+
+test "so is one with fill lines" {
+  at = each(0..lesson.size)
+  for damaged in slips_at(at, lesson) { expect_plain_reading(damaged, student_box) }
 }
 
 type Damage = drop_line(u8) | copy_line(u8, u8) | join_lines(u8) | overwrite(u8, u8, u8)

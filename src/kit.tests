@@ -1,4 +1,6 @@
 import ./lines { Mistake }
+import ./plain_reader { PlainBall, PlainKit, plain_kit }
+import ./samples { slips_at }
 
 test "a kit's lines come in any order, and are laid out as entries are" {
   input = "\u{feff}# A box\r\n sticks\t9999 \r\n\r\nball  S count 1 takes 6 2 12 2\nball He count 7 takes 0"
@@ -8,7 +10,7 @@ test "a kit's lines come in any order, and are laid out as entries are" {
   expect kit.balls["He"] == Ball { count: 7, takes: [0] }
 }
 
-fn mistake_in(input: Str) -> Text {
+fn mistake_in(input: [u8]) -> Text {
   _ = Kit.parse(input) catch e {
     return match e {
       Mistake(mistake) => "{mistake.line_number}: {mistake.reason}"
@@ -47,4 +49,27 @@ test "a ball's line has just its own words, in their order" {
 test "the sticks line has one count" {
   rest = each("", "0", "10000", "+4", "4 4", "1,000", "4.0", "99999999999999999999")
   expect mistake_in("sticks {rest}") == "1: expected 1 to 9999 sticks"
+}
+
+fn expect_plain_reading(input: [u8]) {
+  expected = plain_kit(input) catch refused {
+    line = if refused.line_number == 0 { "no sticks" } else { "{refused.line_number}:" }
+    expect mistake_in(input).starts_with(line)
+    return
+  }
+
+  kit = Kit.parse(input)
+  balls = kit.balls.map((symbol, ball) => {
+    PlainBall { symbol, count: ball.count, takes: ball.takes.map(load => Int(load)) }
+  })
+
+  expect PlainKit { balls, sticks: kit.sticks } == expected
+}
+
+const sample =
+  "\u{feff}# é\nball C count 1000 takes 4\r\n sticks\t20\n\nball Cl count 1 takes 12 0 3\n"
+
+test "after any one slip, a kit is read as what it says, or refused at the right line" {
+  at = each(0..sample.size)
+  for damaged in slips_at(at, sample) { expect_plain_reading(damaged) }
 }

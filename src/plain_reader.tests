@@ -1,15 +1,20 @@
-// A second reader of entries and codes, written from README.md, which says what a text means. It
-// must share nothing with entries.stet or the Python module, or one slip could change both.
+// A second reader of entries, codes and kits, written from README.md, which says what a text means.
+// It must share nothing with the real readers or the filling, or one slip could change both.
 import ./molecule { Bond, BondKind, Element, Molecule }
 
 pub data Refused { line_number: Int }
 pub data PlainEntry { name: Text, line_number: Int, molecule: Molecule }
+pub data PlainBall { symbol: Text, count: Int, takes: List<Int> }
+pub data PlainKit { balls: List<PlainBall>, sticks: Int }
 
 const spaces = ascii_set(" \t\r\u{c}")
 
-pub fn plain_entries(input: [u8]) -> List<PlainEntry> {
-  lines =
-    (if input.starts_with([0xef, 0xbb, 0xbf]) { input[3..] } else { input }).split('\n').list()
+fn lines_of(input: [u8]) -> List<[u8]> {
+  (if input.starts_with([0xef, 0xbb, 0xbf]) { input[3..] } else { input }).split('\n').list()
+}
+
+pub fn plain_entries(input: [u8], kit: PlainKit? = none) -> List<PlainEntry> {
+  lines = lines_of(input)
   var entries = List<PlainEntry>(), start = 0
   for at in 0..=lines.size {
     if at < lines.size
@@ -17,7 +22,7 @@ pub fn plain_entries(input: [u8]) -> List<PlainEntry> {
       continue
     }
 
-    if read_entry(lines, start, at) is some(entry) { entries.push(entry) }
+    if read_entry(lines, start, at, kit) is some(entry) { entries.push(entry) }
     start = at
   }
 
@@ -39,8 +44,9 @@ fn words_of(line: [u8]) -> List<Text> {
 }
 
 // Reads the lines from one `molecule` line to the next, or those before the first.
-fn read_entry(lines: [[u8]], start: Int, end: Int) -> PlainEntry? {
+fn read_entry(lines: [[u8]], start: Int, end: Int, kit: PlainKit?) -> PlainEntry? {
   var name: Text? = none, atoms = List<Element>(), bonds = List<Bond>(), coded = List<Molecule>()
+  var fill_from: PlainKit? = none
   for at in start..end {
     refused = Refused { line_number: at + 1 }
     line = text_of(lines[at]) else fail refused
@@ -56,6 +62,8 @@ fn read_entry(lines: [[u8]], start: Int, end: Int) -> PlainEntry? {
       for word in words[1..] { bonds.push(plain_bond(word) else fail refused) }
     } else if words[0] == "code" and words.size == 2 {
       coded.push(plain_code(words[1]) else fail refused)
+    } else if words == ["fill"] and fill_from is none and kit is some(box) and box.takes("H", 1) {
+      fill_from = box
     } else {
       fail refused
     }
@@ -63,13 +71,74 @@ fn read_entry(lines: [[u8]], start: Int, end: Int) -> PlainEntry? {
 
   line_number = start + 1
   title = try name
-  if coded.size == 1 and atoms.size + bonds.size == 0 {
-    return PlainEntry { name: title, line_number, molecule: coded[0] }
+  if coded.size > 0 and coded.size + atoms.size + bonds.size > 1 { fail Refused { line_number } }
+  var molecule = coded.pop() else (Molecule(atoms, bonds) catch _ { fail Refused { line_number } })
+  if fill_from is some(box) { molecule = plain_filled(molecule, box) }
+  PlainEntry { name: title, line_number, molecule }
+}
+
+pub fn PlainKit.takes(self, symbol: Str, sticks: Int) -> Bool {
+  @balls.any(ball => ball.symbol == symbol and ball.takes.has(sticks))
+}
+
+pub fn plain_sticks(molecule: Molecule, atom: Size) -> Int {
+  var sticks = 0
+  for other in 0..molecule.atoms.size {
+    if molecule.bond_between(atom, other) is some(kind) { sticks += Int(kind) + 1 }
   }
 
-  if coded.size > 0 { fail Refused { line_number } }
-  molecule = Molecule(atoms, bonds) catch _ { fail Refused { line_number } }
-  PlainEntry { name: title, line_number, molecule }
+  sticks
+}
+
+pub fn plain_filled(molecule: Molecule, kit: PlainKit) -> Molecule {
+  var atoms = copy molecule.atoms
+  var bonds = molecule.bonds.map((pair, kind) => Bond { first: pair.0, second: pair.1, kind })
+  for atom, symbol in molecule.atoms {
+    for gain in 0..=12 {
+      if not kit.takes(symbol, plain_sticks(molecule, atom) + gain) { continue }
+      for _ in 0..gain {
+        bonds.push(Bond { first: atom, second: atoms.size, kind: :single })
+        atoms.push("H")
+      }
+
+      break
+    }
+  }
+
+  Molecule(atoms, bonds) catch flaw { panic("filling went wrong: {flaw}") }
+}
+
+// A kit with no sticks line is refused at line 0.
+pub fn plain_kit(input: [u8]) -> PlainKit {
+  var kit = PlainKit { balls: [], sticks: 0 }
+  for at, line in lines_of(input) {
+    refused = Refused { line_number: at + 1 }
+    words = words_of(text_of(line) else fail refused)
+    if words.is_empty() or words[0].starts_with("#") { continue }
+    if words[0] == "sticks" and words.size == 2 and kit.sticks == 0 {
+      kit.sticks = plain_number(words[1], 1, 9999) else fail refused
+    } else if words[0] == "ball"
+        and words.size > 5
+        and words[2] == "count"
+        and words[4] == "takes" {
+      symbol = plain_symbol(words[1]) else fail refused
+      if kit.balls.any(ball => ball.symbol == symbol) { fail refused }
+      count = plain_number(words[3], 1, 9999) else fail refused
+      listed = words[5..].map(word => plain_number(word, 0, 12) else fail refused)
+      takes = List.filled_by(13, sticks => Int(sticks)).filter(sticks => listed.has(sticks))
+      kit.balls.push(PlainBall { symbol, count, takes })
+    } else {
+      fail refused
+    }
+  }
+
+  if kit.sticks == 0 { fail Refused { line_number: 0 } }
+  kit
+}
+
+fn plain_number(word: Str, low: Int, high: Int) -> Int? {
+  number = try word.to_int()
+  if word.skip(0, digits) == word.size and low <= number <= high { number } else { none }
 }
 
 const capitals = ascii_set_where(letter => letter is 'A'..='Z')

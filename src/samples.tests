@@ -1,4 +1,4 @@
-// Molecules and a kit for the tests.
+// Molecules, a kit and damaged files for the tests.
 import random
 import ./molecule { Bond, BondKind, Element, Molecule }
 
@@ -81,4 +81,31 @@ pub fn carbon_cage(size: Size, is_bonded: fn(Int, Int) -> Bool) -> Molecule {
   }
 
   Molecule(List.filled(size, Element("C")), bonds)
+}
+
+// An editor may start a new line at any of Unicode's line breaks.
+pub const line_breaks: List<Text> = [
+  "\n",
+  "\r\n",
+  "\r",
+  "\u{b}",
+  "\u{c}",
+  "\u{85}",
+  "\u{2028}",
+  "\u{2029}",
+]
+
+// One byte of each kind that the formats know, and some that they don't.
+const typos: List<u8> = concat(["012-=#+,._ \t\r\nCcl[]<>()\u{b}", [0, 0xa0, 0xff]])
+
+// Copies of a file that's cut off at one place, or has a byte lost, added or changed there.
+pub fn slips_at(at: Size, file: [u8]) -> List<List<u8>> {
+  (before, after) = (file[..at], file[at..])
+  var copies: List<List<u8>> = [copy before, before + after[1..]]
+  for typo in typos {
+    copies += [before + [typo] + after, before + [typo] + after[1..]]
+  }
+
+  for line_break in line_breaks { copies.push(concat([before, line_break, after])) }
+  copies
 }
