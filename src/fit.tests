@@ -1,6 +1,7 @@
 import ./canonical
 import ./old_module { read_molecule }
-import ./samples { student_box }
+import ./plain_reader { plain_filled, plain_kit }
+import ./samples { random_molecule, shuffled, student_box }
 
 fn misfits_in(code: Str) -> List<(Int, Int)> {
   misfits(read_molecule(code), Kit.parse(student_box)).map(each => (Int(each.atom), each.sticks))
@@ -45,4 +46,11 @@ test "an atom that holds too many sticks, or isn't in the kit, keeps its number"
 test "the new hydrogens aren't filled in turn" {
   kit = Kit.parse("ball H count 1 takes 1 2\nball X count 1 takes 12\nsticks 1")
   expect filled(read_molecule("X"), kit) == read_molecule("X{"[H]".repeat(12)}")
+}
+
+test "a filled molecule gets the code of that molecule typed in full, in any order" (seed: Int) {
+  kit_text = each(student_box, "ball C count 1 takes 9 2 6\nball H count 1 takes 1 4\nsticks 1")
+  molecule = random_molecule(seed, 12)
+  typed = shuffled(plain_filled(molecule, plain_kit(kit_text)), seed)
+  expect canonical.spell(filled(molecule, Kit.parse(kit_text))).code == canonical.spell(typed).code
 }

@@ -4,6 +4,7 @@ import server/scenarios { CommandResult, run_command, start_command, write_file 
 import ./canonical
 import ./molecule { Molecule }
 import ./old_module { OldModule, Reading }
+import ./plain_reader { PlainKit, plain_entries, plain_kit, plain_sticks }
 import ./samples { bonds_of, entry_text, random_molecule, shuffled, student_box }
 
 const water = "molecule water\natoms O H H\nbonds 1-2 1-3\n"
@@ -117,27 +118,30 @@ fn counted(count: Int, noun: Str) -> Text {
   if count == 1 { "1 {noun}" } else { "{count} {noun}s" }
 }
 
-// A card's last three lines, with the parts counted again from the atoms and bonds.
-fn plain_card(molecule: Molecule) -> Text {
+fn plain_balls(models: [Molecule], symbol: Str) -> Int {
+  models.sum(model => model.atoms.count(atom => atom == symbol))
+}
+
+// The lines about balls and sticks, with those counted again from the atoms and bonds.
+fn plain_parts(models: [Molecule]) -> Text {
   var balls = List<Text>(), bonds = List<Text>(), sticks = 0
   for symbol in ["C", "H", "Cl"] {
-    count = molecule.atoms.count(atom => atom == symbol)
+    count = plain_balls(models, symbol)
     if count > 0 { balls.push("{count} {symbol}") }
   }
 
   for name, each_needs in Map.of_pairs([("single", 1), ("double", 2), ("triple", 3)]) {
-    count = bonds_of(molecule).count(bond => bond.kind.name == name)
+    count = models.sum(model => bonds_of(model).count(bond => bond.kind.name == name))
     sticks += count * each_needs
     if count > 0 { bonds.push(counted(count, "{name} bond")) }
   }
 
   uses_of_sticks = if sticks == 0 { "" } else { ", for {bonds.join(" and ")}" }
-  """
-      code    {canonical.spell(molecule).code}
-      balls   {balls.join(", ")}
-      sticks  {sticks}{uses_of_sticks}
+  "  balls   {balls.join(", ")}\n  sticks  {sticks}{uses_of_sticks}\n"
+}
 
-    """
+fn plain_card(molecule: Molecule) -> Text {
+  "  code    {canonical.spell(molecule).code}\n{plain_parts([molecule])}"
 }
 
 test "any catalog's report is just what a plain count gives" (seed: u32) with scenarios {
@@ -443,4 +447,82 @@ test "each atom is filled to the least number that its ball takes" with scenario
 
 test "with no entries, there are no totals" with scenarios {
   expect_cards("", "0 molecules, 0 duplicates\n")
+}
+
+// What that many boxes lack. The kit's balls have to be in the order of a card's.
+fn plain_shortage(models: [Molecule], kit: PlainKit, boxes: Int) -> Text {
+  var lacking = List<Text>(), sticks = 0
+  for ball in kit.balls {
+    short = plain_balls(models, ball.symbol) - boxes * ball.count
+    if short > 0 { lacking.push("{short} {ball.symbol}") }
+  }
+
+  for model in models { sticks += bonds_of(model).sum(bond => Int(bond.kind) + 1) }
+  if sticks > boxes * kit.sticks { lacking.push(counted(sticks - boxes * kit.sticks, "stick")) }
+  lacking.join(", ")
+}
+
+// Opens boxes until nothing is lacking.
+fn plain_boxes(models: [Molecule], kit: PlainKit) -> Text {
+  var boxes = 0
+  while plain_shortage(models, kit, boxes) != "" { boxes += 1 }
+  reason = if boxes == 1 { "" } else { ", as one is short of {plain_shortage(models, kit, 1)}" }
+  "  boxes   {boxes}{reason}\n"
+}
+
+fn plain_misfit(molecule: Molecule, atom: Size, kit: PlainKit) -> Text? {
+  (symbol, sticks) = (molecule.atoms[atom], plain_sticks(molecule, atom))
+  ball = kit.balls.first_where(each => each.symbol == symbol) else return "isn't in the kit"
+  if ball.takes.has(sticks) { return none }
+  "has {counted(sticks, "stick")}, but takes {ball.takes.map(each => "{each}").join(" or ")}"
+}
+
+fn plain_run(input: Str, kit: PlainKit) -> CommandResult {
+  entered = plain_entries(input, kit)
+  var stderr = ""
+  for entry in entered {
+    for atom, symbol in entry.molecule.atoms {
+      problem = plain_misfit(entry.molecule, atom, kit) else continue
+      place = "line {entry.line_number}: {entry.name}: atom {atom + 1}"
+      stderr.add("molcode: {place} ({symbol}) {problem}\n")
+    }
+  }
+
+  if stderr != "" { return CommandResult { exit_code: 2, stderr } }
+
+  var stdout = "", repeats = List<Text>(), models = List<Molecule>(), firsts = Map<Text, Text>()
+  for entry in entered {
+    title = "{entry.name} (line {entry.line_number})"
+    stdout.add("{title}\n{plain_card(entry.molecule)}{plain_boxes([entry.molecule], kit)}\n")
+    first = firsts.get_or_insert(canonical.spell(entry.molecule).code, title)
+    if first == title { models.push(entry.molecule) }
+    if first != title { repeats.push("  {title} is the same as {first}\n") }
+  }
+
+  stdout.add("{counted(entered.size, "molecule")}, {counted(repeats.size, "duplicate")}\n")
+  stdout.add("{repeats.join("")}\nall models at once\n")
+  stdout.add("{plain_parts(models)}{plain_boxes(models, kit)}")
+  CommandResult { exit_code: if repeats.is_empty() { 0 } else { 1 }, stdout }
+}
+
+test "with any kit, a run gives just what a plain count does" (seed: u32) with scenarios {
+  var rng = random.new(Int(seed))
+  with_tool(() => {
+    for _ in 0..5 {
+      var input = "", kit_text = "sticks {rng.between(1, 40)}\n"
+      for at in 0..rng.between(1, 5) {
+        input.add(entry_text("m", shuffled(random_molecule(Int(seed) + rng.below(4), 6), at)))
+        if rng.chance(0.8) { input.add("fill\n") }
+      }
+
+      for symbol in ["C", "H", "Cl"] {
+        if symbol != "H" and rng.chance(0.05) { continue }
+        takes = List.filled_by(rng.below(16), _ => "{rng.below(13)}").join(" ")
+        kit_text.add("ball {symbol} count {rng.between(1, 12)} takes {takes} 1\n")
+      }
+
+      write_file("kit.txt", kit_text)
+      expect run_command("--kit kit.txt", input: input) == plain_run(input, plain_kit(kit_text))
+    }
+  })
 }
