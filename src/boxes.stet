@@ -15,6 +15,11 @@ pub fn fewest_boxes(parts: Parts, kit: Kit) -> Int {
 
   var boxes = parts.sticks().ceil_div(kit.sticks)
   for element, needed in parts.balls {
+    invariant parts.sticks() <= boxes * kit.sticks and not are_enough(boxes - 1, parts, kit)
+    invariant every done, count in parts.balls {
+      _rest.has(done) or (kit.balls.get(done) is some(ball) and count <= boxes * ball.count)
+    }
+
     boxes = max(boxes, needed.ceil_div(kit.balls[element].count))
   }
 

@@ -47,6 +47,7 @@ pub fn misfits(molecule: Molecule, kit: Kit) -> List<Misfit> {
       and misfit.sticks == held(molecule, misfit.atom)
   }
 
+  claim result.is_empty() == fits(molecule, kit)
   claim every at in 1..result.size { result[at - 1].atom < result[at].atom }
 
   var found = List<Misfit>()

@@ -56,11 +56,14 @@ fn check_fit(entered: [Entry], kit: Kit) {
   claim succeeds == every entry in entered { fits(entry.molecule, kit) }
 
   var has_misfits = false
-  for entry in entered {
-    for misfit in fit.misfits(entry.molecule, kit) {
+  for at, entry in entered {
+    invariant has_misfits == not every done in entered[..at] { fits(done.molecule, kit) }
+
+    misfits = fit.misfits(entry.molecule, kit)
+    if not misfits.is_empty() { has_misfits = true }
+    for misfit in misfits {
       // io.report would cut the line short after a long name, and lose the atom.
       io.print_error("molcode: {misfit_text(entry, misfit, kit)}")
-      has_misfits = true
     }
   }
 

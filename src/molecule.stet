@@ -178,8 +178,18 @@ pub fn Molecule.attach(edit self, element: Element, to: Size) {
   require to < @atoms.size
 
   size = @atoms.size
+  spec pairs = @bonds.keys()
   @bonds[(to, size)] = :single
   @atoms.push(element)
+  prove every side: List<Bool> {
+    if side.size == size + 1 and no_bond_leaves(side, @bonds.keys()) {
+      every atom in 0..side.size { side[atom] == side[0] }
+    }
+  } by {
+    prove side[size] == side[to]
+    prove no_bond_leaves(side[..size], pairs)
+    prove every atom in 0..size { side[..size][atom] == side[..size][0] }
+  }
 }
 
 pub fn Molecule.bond_between(self, first: Size, second: Size) -> BondKind? {
