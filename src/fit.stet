@@ -1,6 +1,6 @@
 // Checks a molecule's atoms against the balls of a kit, and fills them with hydrogens.
 import ./kit { Kit }
-import ./molecule { Molecule }
+import ./molecule { Element, Molecule }
 
 // An atom that has no ball in the kit, or whose ball doesn't take the sticks that it holds.
 pub data Misfit { atom: Size, sticks: Int }
@@ -65,14 +65,81 @@ pub fn misfits(molecule: Molecule, kit: Kit) -> List<Misfit> {
 
 pub fn can_fill(kit: Kit) -> Bool { kit.balls.get("H") is some(ball) and ball.takes.has(1) }
 
-// The entered atoms keep their numbers, and the new hydrogens come after them.
+// `after` is the least number that the element's ball takes and that isn't below `before`. If
+// there's no such number, it's `before`.
+spec fn is_topped_up(element: Element, before: Int, after: Int, kit: Kit) -> Bool {
+  if kit.balls.get(element) is some(ball) and any load in ball.takes { load >= before } {
+    after >= before
+      and any load in ball.takes { load == after }
+      and every load in ball.takes { load < before or load >= after }
+  } else {
+    after == before
+  }
+}
+
+// The molecule's atoms keep their numbers and their bonds to each other. All the other atoms are
+// hydrogens that hold one stick.
+spec fn adds_only_hydrogens(whole: Molecule, molecule: Molecule) -> Bool {
+  size = molecule.atoms.size
+  molecule.atoms.is_prefix_of(whole.atoms)
+    and every atom in size..whole.atoms.size { whole.atoms[atom] == "H" and held(whole, atom) == 1 }
+    and every pair: (Size, Size) {
+      pair.1 >= size or whole.bonds.get(pair) == molecule.bonds.get(pair)
+    }
+}
+
 pub fn filled(molecule: Molecule, kit: Kit) -> Molecule {
+  claim adds_only_hydrogens(result, molecule)
+  claim every atom, element in molecule.atoms {
+    is_topped_up(element, held(molecule, atom), held(result, atom), kit)
+  }
+
+  // No author is told of a misfit that they didn't enter.
+  claim if can_fill(kit) {
+    every atom in molecule.atoms.size..result.atoms.size { atom_fits(result, atom, kit) }
+  }
+
   var whole = copy molecule
   for atom, sticks in sticks_held(molecule) {
-    ball = kit.balls.get(molecule.atoms[atom]) else continue
-    load = ball.takes.first_where(each => each >= sticks) else continue
-    for _ in sticks..load { whole.attach("H", atom) }
+    invariant adds_only_hydrogens(whole, molecule)
+    invariant every done in 0..atom {
+      is_topped_up(molecule.atoms[done], held(molecule, done), held(whole, done), kit)
+    }
+
+    invariant every left in atom..molecule.atoms.size { held(whole, left) == held(molecule, left) }
+
+    add_hydrogens(edit whole, atom, missing_sticks(molecule.atoms[atom], sticks, kit))
   }
 
   whole
+}
+
+fn missing_sticks(element: Element, sticks: Int, kit: Kit) -> Int {
+  claim result >= 0 and is_topped_up(element, sticks, sticks + result, kit)
+
+  ball = kit.balls.get(element) else return 0
+  load = ball.takes.first_where(each => each >= sticks) else return 0
+  load - sticks
+}
+
+fn add_hydrogens(edit molecule: Molecule, to: Size, count: Size) {
+  require to < molecule.atoms.size
+  claim adds_only_hydrogens(molecule, old molecule)
+  claim every atom in 0..(old molecule).atoms.size {
+    held(molecule, atom) == held(old molecule, atom) + if atom == to { count } else { 0 }
+  }
+
+  for added in 0..count {
+    invariant adds_only_hydrogens(molecule, old molecule)
+    invariant every atom in 0..(old molecule).atoms.size {
+      held(molecule, atom) == held(old molecule, atom) + if atom == to { added } else { 0 }
+    }
+
+    spec before = molecule
+    prove held(before, before.atoms.size) == 0
+    molecule.attach("H", to)
+    prove every atom in 0..molecule.atoms.size {
+      held(molecule, atom) == held(before, atom) + Int(atom == to or atom == before.atoms.size)
+    }
+  }
 }

@@ -10,7 +10,9 @@ pub type Count = Int where 1 <= it <= 9999
 pub type Load = Int where 0 <= it <= 12  // how many sticks a ball may hold
 
 pub type Ball { pub readonly count: Count, pub readonly takes: List<Load> }
-  claim every at in 1..@takes.size { @takes[at - 1] < @takes[at] }
+  claim every at, load in @takes {
+    every earlier in @takes[..at] { earlier < load }
+  }
 
 pub data Kit { balls: Map<Element, Ball>, sticks: Count }
 pub data NoSticksLine {}
