@@ -71,6 +71,8 @@ fn check_fit(entered: [Entry], kit: Kit) {
 }
 
 fn card_for(entry: Entry) -> Card {
+  claim if succeeds { identical(result.entered, entry.molecule) }
+
   Card(entry.molecule) catch e {
     message = "line {entry.line_number}: the old reader misread the new code {e.code}: {e.reason}"
     fail Failure { trouble: :misread, message }
@@ -79,6 +81,9 @@ fn card_for(entry: Entry) -> Card {
 
 // Returns true if there are duplicates.
 fn run(options: Options) -> Bool {
+  // A kit that's named is never ignored.
+  claim before report(_, _, _, used) { (used is none) == (options.kit is none) }
+
   kit = options.kit.map(file => read_kit(file))
   entered = read_entries(options.file, kit)
   if kit is some(box) { check_fit(entered, box) }

@@ -26,11 +26,21 @@ pub fn Parts.of(molecule: Molecule) -> Parts {
   parts
 }
 
-pub spec fn bonds_of_kind(molecule: Molecule, kind: BondKind) -> Int {
+spec fn bonds_of_kind(molecule: Molecule, kind: BondKind) -> Int {
   molecule.bonds.entry_list().count(bond => bond.value == kind)
 }
 
-pub spec fn Parts.ball_count(self, element: Element) -> Int { @balls.get(element) else 0 }
+spec fn Parts.ball_count(self, element: Element) -> Int { @balls.get(element) else 0 }
+
+// These are just the parts that it takes to build all of the models.
+pub spec fn Parts.are_for(self, models: [Molecule]) -> Bool {
+  every element: Element {
+    @ball_count(element) == models.sum(model => model.atoms.count(atom => atom == element))
+  }
+    and every kind: BondKind {
+      @bond_count(kind) == models.sum(model => bonds_of_kind(model, kind))
+    }
+}
 
 // Adds the parts for one more model.
 pub fn Parts.add(edit self, molecule: Molecule) {

@@ -1,16 +1,21 @@
 // Lays out what the command prints.
 import printf
-import ./boxes { fewest_boxes }
+import ./boxes { are_enough, fewest_boxes }
 import ./card { Card }
 import ./entries { Entry }
-import ./fit { Misfit }
+import ./fit { Misfit, fits }
 import ./kit { Kit }
-import ./molecule { BondKind, Element }
+import ./molecule { BondKind, Element, Molecule }
 import ./parts { Parts }
 
 // For each entry, `cards` has its card, and `originals` the first entry with the same molecule.
 pub fn report(entries: [Entry], cards: [Card], originals: [Size], kit: Kit?) -> Text {
   require entries.size == cards.size == originals.size
+
+  // With a kit, there are no cards unless every atom fits.
+  proved require if kit is some(box) {
+    every card in cards { fits(card.entered, box) }
+  }
 
   var text = "", duplicates = List<Text>()
   for at, entry in entries {
@@ -30,12 +35,22 @@ pub fn report(entries: [Entry], cards: [Card], originals: [Size], kit: Kit?) -> 
   text
 }
 
+// The molecules on the first `end` cards, leaving out the duplicates.
+spec fn models_before(end: Int, cards: [Card], originals: [Size]) -> [Molecule] {
+  card = cards.get(end - 1) else return []
+  earlier = models_before(end - 1, cards, originals)
+  if originals.get(end - 1) == end - 1 { earlier + [card.entered] } else { earlier }
+}
+
 // The parts for one model of each different molecule.
 fn pooled_parts(cards: [Card], originals: [Size]) -> Parts {
   require cards.size == originals.size
+  claim result.are_for(models_before(cards.size, cards, originals))
 
   var parts = Parts()
   for at, card in cards {
+    invariant parts.are_for(models_before(at, cards, originals))
+
     if originals[at] == at { parts.add(card.entered) }
   }
 
@@ -109,6 +124,17 @@ fn sticks_text(parts: Parts) -> Text {
 }
 
 fn boxes_text(parts: Parts, kit: Kit) -> Text {
+  // The number that's written is enough, and one fewer isn't.
+  claim any stated: Int {
+    are_enough(stated, parts, kit)
+      and not are_enough(stated - 1, parts, kit)
+      and if stated <= 1 {
+        result == signed_decimal(stated)
+      } else {
+        (signed_decimal(stated) + ", as one is short of ").is_prefix_of(result)
+      }
+  }
+
   boxes = fewest_boxes(parts, kit)
   if boxes <= 1 { "{boxes}" } else { "{boxes}, as one is short of {shortage_text(parts, kit)}" }
 }
