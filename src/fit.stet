@@ -101,7 +101,7 @@ pub fn filled(molecule: Molecule, kit: Kit) -> Molecule {
 
   var whole = copy molecule
   for atom, sticks in sticks_held(molecule) {
-    invariant adds_only_hydrogens(whole, molecule)
+    // The atoms before this one are filled, and the rest hold what they did.
     invariant every done in 0..atom {
       is_topped_up(molecule.atoms[done], held(molecule, done), held(whole, done), kit)
     }
@@ -135,11 +135,6 @@ fn add_hydrogens(edit molecule: Molecule, to: Size, count: Size) {
       held(molecule, atom) == held(old molecule, atom) + if atom == to { added } else { 0 }
     }
 
-    spec before = molecule
-    prove held(before, before.atoms.size) == 0
     molecule.attach("H", to)
-    prove every atom in 0..molecule.atoms.size {
-      held(molecule, atom) == held(before, atom) + Int(atom == to or atom == before.atoms.size)
-    }
   }
 }

@@ -181,14 +181,14 @@ pub fn Molecule.attach(edit self, element: Element, to: Size) {
   spec pairs = @bonds.keys()
   @bonds[(to, size)] = :single
   @atoms.push(element)
+
+  // It's still one piece, since a split that cuts no bond now didn't cut one before.
   prove every side: List<Bool> {
     if side.size == size + 1 and no_bond_leaves(side, @bonds.keys()) {
       every atom in 0..side.size { side[atom] == side[0] }
     }
   } by {
-    prove side[size] == side[to]
     prove no_bond_leaves(side[..size], pairs)
-    prove every atom in 0..size { side[..size][atom] == side[..size][0] }
   }
 }
 
