@@ -1,5 +1,5 @@
 # molcode
-Gives each model kit molecule one code, however its atoms were numbered. It also lists the balls and sticks for each model, and the molecules that were entered twice. It replaces the writer in the old Python module, legacy/kit_codes.py, and calls that module's reader to check every code.
+Gives each model kit molecule one code, however its atoms were numbered. It also lists the balls and sticks for each model, and the molecules that were entered twice. Given a kit, it checks that every atom fits, fills in hydrogens and counts boxes. It replaces the writer in the old Python module, legacy/kit_codes.py, and calls that module's reader to check every code.
 
 ## Running it
 Building needs Python 3.11 or later, and a C compiler. Keep the whole of out/ together.
@@ -45,9 +45,68 @@ That prints:
 |-|-|
 | 0 | There are no duplicates. |
 | 1 | There are duplicates. |
-| 2 | The input has a mistake, or can't be read. No card is printed. |
+| 2 | The input or the kit has a mistake or can't be read, or an atom doesn't fit the kit. No card is printed. |
 | 3 | The output couldn't be written. |
 | 4 | The old reader didn't recover a molecule from its new code, which is a bug. No card is printed. |
+
+## With a kit
+`out/molcode --kit KIT [FILE]` first reads KIT, which describes one box:
+
+    ball C count 6 takes 4
+    ball H count 14 takes 1
+    ball S count 1 takes 2 4 6
+    sticks 20
+
+It has one `ball` line for each symbol and one `sticks` line, in any order, with comments and blank lines as for entries. Counts run from 1 to 9999. `takes` lists the numbers of sticks that the ball may hold, from 0 to 12.
+
+**Filling.** An entry may have one `fill` line, if the kit's H takes 1. Each atom then gains single-bonded hydrogens until it holds the least number that its ball takes and that isn't below what it has. If there's no such number, it gains none. The filled molecule is the one that's coded, counted and compared.
+
+**Boxes.** Each card ends with the fewest boxes that hold its parts, and what one box lacks. The totals cover each different molecule once, with the boxes' parts pooled.
+
+    out/molcode --kit kit.txt <<'END'
+    molecule methanethiol
+    code CS
+    fill
+
+    molecule disulfane
+    code SS
+    fill
+    END
+
+That prints:
+
+    methanethiol (line 1)
+      code    HSC[H][H]H
+      balls   1 C, 4 H, 1 S
+      sticks  5, for 5 single bonds
+      boxes   1
+
+    disulfane (line 5)
+      code    HSSH
+      balls   2 H, 2 S
+      sticks  3, for 3 single bonds
+      boxes   2, as one is short of 1 S
+
+    2 molecules, 0 duplicates
+
+    all models at once
+      balls   1 C, 6 H, 3 S
+      sticks  8, for 8 single bonds
+      boxes   3, as one is short of 2 S
+
+**Misfits.** After any filling, each atom must be in the kit and hold a number of sticks that its ball takes. Every one that doesn't is reported on standard error, at its entry's `molecule` line. Atoms are numbered as entered, or as written in the code. Any other mistake is reported alone.
+
+    molcode: line 7: thiol: atom 1 (S) has 1 stick, but takes 2 or 4 or 6
+    molcode: line 9: acid: atom 1 (Hcl) isn't in the kit
+
+## Limits
+- Mirror images count as duplicates, and so do cis and trans forms.
+- The two ways of drawing a benzene ring's double bonds can get two codes, as o-xylene's do, and then aren't duplicates.
+- There's one kind of stick. A double bond needs two, and a triple bond three.
+- Loose pieces are refused, even with `fill`. So a salt can't be entered as separate ions.
+- A slow molecule is never given up on, and holds up the whole run. An atom that's bonded to every atom of nine rings, of 3 to 11 carbons, has 64 atoms and takes over two minutes. A chain with a norbornyl and a dicyclopropylmethyl group on each of 12 carbons takes 10 seconds, which doubles with each further carbon.
+- A run reads one file of entries. To compare lessons, join them, and leave out any byte order mark after the first.
+- A typo that leaves a valid entry, and still fits any kit that's given, can't be noticed. `fill` can hide a forgotten bond: a ring that has lost one becomes a chain with two more hydrogens.
 
 ## The notation
 Each atom is bonded to the one before it, with `=` for a double bond and `#` for a triple: `HC#N`. Square brackets hold a branch: `HN[H]H`. A digit opens a ring, the same digit closes it, and it can then be used again: `C1CC1N1NN1`. The top of legacy/kit_codes.py has the details.
@@ -59,14 +118,18 @@ Each atom is bonded to the one before it, with `=` for a double bond and `#` for
 - Two cards count as duplicates exactly when their codes are equal. Their molecules then have the same atoms and connections, which rests on the check above and on one that the reader read both codes alike. Printing the list of duplicates and choosing the exit code are only tested.
 - Renumbering a molecule changes no atom's rank, whether at first or after the same atom is chosen to break a tie. Nor does it change which atoms are in the next tie to be broken. The proof stops there, short of the code itself.
 - Atoms and bonds are accepted as a molecule exactly when there's an atom, each bond joins two different atoms that exist, no bond is given twice, and all the atoms are in one piece. The molecule has just those atoms and bonds.
-- A word that's accepted as a bond is just its two numbers and its sign. An entry's molecule is made from all the atoms and bonds that were collected from its lines, or else from its only code. Collecting them is only tested.
+- A word that's accepted as a bond is just its two numbers and its sign. Before any filling, an entry's molecule is made from all the atoms and bonds that were collected from its lines, or else from its only code. Collecting them is only tested.
 - A model gets one ball for each atom, and one, two or three sticks for each single, double or triple bond. Each element's balls are counted once, and the text about sticks gives their total and the number of each kind of bond. Writing the balls' counts out as text, and putting both on the right card, are only tested.
+- With a kit, the cards are only made up if every atom fits, and the check of fit only fails if one doesn't. The misfits that it finds are just the atoms that don't fit, in order, each with the sticks that it holds. Wording and printing them are only tested.
+- Filling keeps the entered atoms and bonds, and adds only hydrogens with one single bond each, which fit if the kit's H takes 1. Each atom ends up with the number of sticks that's described above. Noticing an entry's `fill` line is only tested.
+- The number that's written for some parts' boxes is enough for all their balls and sticks, and one fewer isn't. The parts for all models at once are the sum of those on the cards that aren't duplicates. Saying what one box lacks, and putting the line under the right parts, are only tested.
 
 **Only tested.**
 - Renumbering never changes a code, so no duplicate is missed. What the proof leaves out is the search through the ties, its skipping of repeats, the ties that it leaves between identical branches, and the writer. The tests cover every skeleton of up to 7 atoms, random molecules against a search of all numberings, and cages of up to 80 atoms whose unlike atoms look alike.
+- A filled entry gets the same code as that molecule typed in full. The two may be numbered differently, so this rests on the line above.
 - A molecule keeps its code from one release to the next. About 90,000 entries' codes are pinned, in test/kept_codes.py and src/canonical.tests.
-- A damaged file is read as just what it says, or refused at the line of its first mistake. A second reader, written from this page, is the judge. The tests put about 25 different typos at each place in a sample file, lose, repeat and join its lines, and end lines with every kind of line break. A typo that leaves a valid entry, such as `1=2` for `1-2`, can't be noticed.
-- The report's layout, which is compared with a plain count on random catalogs.
+- A damaged file of entries, or a damaged kit, is read as just what it says, or refused at the line of its first mistake. A second reader, written from this page, is the judge. The tests put about 25 different typos at each place in a sample of each. For entries, they also lose, repeat and join lines, and end lines with every kind of line break.
+- The report's layout, which is compared with a plain count on random catalogs and kits.
 - The Python module, and passing values to and from it.
 
-100,000 entries take about 20 seconds if their sizes are spread up to 80 atoms, and a minute if they're all rings of that size. A hydrocarbon chain of 9,000 atoms takes about a second. There's no limit on size or time, and one molecule that's built from many different rings that look alike can take minutes or more, even with only 64 atoms. NOTES.md has examples.
+100,000 entries take about 20 seconds if their sizes are spread up to 80 atoms, and a minute if they're all rings of that size. A hydrocarbon chain of 9,000 atoms takes about a second. There's no limit on size or time, and one molecule that's built from many different rings that look alike can take minutes or more, even with only 64 atoms. Limits, above, has examples.

@@ -1,7 +1,7 @@
 // molcode [--kit KIT] [FILE]
 //
 // Reads molecules from the named file, or standard input if there's none, and prints their cards
-// and any duplicates.
+// and any duplicates. With a kit, it first checks that every atom fits, and it also counts boxes.
 import cli
 import io
 import system
