@@ -1,30 +1,32 @@
 # Notes
 
 ## Open questions
-None. The owner has settled the earlier ones, and README.md gives them as limits.
+- May an entry run on from one file into the next? The ticket on several files asks for the same results as joining them, where it can. But then a lesson that has lost its first `molecule` line changes the last molecule of the lesson before, as a stray `bonds 3-1` turns a chain into a ring. That breaks rule 6, so an entry ends with its file, and such a line is a mistake, as it is when its file is read alone.
 
 ## Rules that must always hold
 1. Renumbering a molecule's atoms never changes its code.
 2. The old reader recovers exactly the same atoms and bonds from every new code.
 3. Molecules with different connections are never treated as duplicates, even if their atom counts are equal.
-4. A molecule that's entered twice is always reported as a duplicate.
+4. A molecule that's entered twice, in one file or in two, is always reported as a duplicate, against its first entry.
 5. A card lists exactly the balls and sticks that its model needs.
 6. A mistake in an entry is reported, and never turned into some other molecule. The owner accepts two exceptions: a typo that leaves a valid entry which fits any kit that was given, and a forgotten bond that `fill` hides.
 7. Catalogs keep codes, so a new release has to give each molecule the same code as before.
 8. With a kit, cards are printed only if every atom fits, and an atom that fits is never reported.
 9. A filled entry gets the same code as that molecule typed in full.
 10. The boxes stated are always enough, and one fewer never is.
+11. Every file and line that's printed is where that entry or mistake really is.
 
 ## Other rules
 - A symbol is a capital and any small letters. It needn't be a real element's, so R and X work.
 - Without a kit, an atom may have any symbol and any number of bonds. With one, only the kit's rules are checked, and no other chemistry.
-- A line ends with LF or CR LF. Any other line break inside a line is a mistake, even in a comment or a name. Those are a lone CR, a vertical tab, a form feed, U+0085, U+2028 and U+2029.
+- A line ends with LF or CR LF, or at the end of its file. Any other line break inside a line is a mistake, even in a comment or a name. Those are a lone CR, a vertical tab, a form feed, U+0085, U+2028 and U+2029.
 - Only a whole line can be a comment, since `#` is also a triple bond.
 - An entry may have several `atoms` and `bonds` lines, in any order. Its atoms are numbered straight through.
 - A bond that's given twice is a mistake, and not a double bond.
 - The command stops at the first mistake that isn't a misfit. One that's about a whole molecule is reported at its `molecule` line, and a wrong `fill` line at its own.
 - Names play no part in finding duplicates, and may repeat. Each duplicate is reported against the first entry of its molecule.
-- A tab or another control character in a name is printed as U+FFFD.
+- On a card, a duplicate or a misfit, a tab or another control character in a molecule's name is printed as U+FFFD. In a file's name it's printed that way before every line number, and so is a byte that isn't UTF-8. The message for a file that can't be read escapes them instead.
+- Any two file arguments are enough for lines to be given with their file's name, even if they're the same file or one is empty. The kit doesn't count, and its mistakes never give its name before the line.
 - Balls are listed with carbon first, then hydrogen, and then the rest in alphabetical order.
 - A kit may repeat a number after `takes`, and may have no balls. Its count of sticks runs from 1 to 9999, like a ball's.
 - A symbol or a `sticks` line that a kit gives twice is reported at the second line.
