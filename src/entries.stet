@@ -16,11 +16,17 @@ import ./lines { Line, Mistake, each_line }
 import ./molecule { Bond, BondKind, Element, Molecule }
 import ./old_module { read_molecule }
 
-pub data Entry { name: Text, line_number: Int, molecule: Molecule }
+pub data Entry {
+  name: Text,
+  file_name: Text? = none,  // none unless the run has several files
+  line_number: Int,
+  molecule: Molecule,
+}
 
 // An entry whose lines are still being read.
 type Draft {
   name: Text,
+  file_name: Text?,
   line_number: Int,
   atoms: List<Element> = [],
   bonds: List<Bond> = [],
@@ -28,13 +34,13 @@ type Draft {
   has_fill: Bool = false,
 }
 
-pub fn parse(input: [u8], kit: Kit? = none) -> List<Entry> {
+pub fn parse(input: [u8], kit: Kit? = none, file_name: Str? = none) -> List<Entry> {
   var entries = List<Entry>(), draft: Draft? = none
   each_line(input, line => {
     if line.keyword == "molecule" {
       if draft is some(previous) { entries.push(previous.finish(kit)) }
       if line.rest.is_empty() { fail line.mistake("the molecule has no name") }
-      draft = Draft { name: line.rest, line_number: line.number }
+      draft = Draft { name: line.rest, file_name, line_number: line.number }
     } else if edit draft is some(current) {
       current.add_line(line, kit)
     } else {
@@ -88,7 +94,7 @@ fn Draft.finish(self, kit: Kit?) -> Entry {
     molecule = filled(molecule, kit else panic("a fill line is refused without a kit"))
   }
 
-  Entry { name: @name, line_number: @line_number, molecule }
+  Entry { name: @name, file_name: @file_name, line_number: @line_number, molecule }
 }
 
 fn Draft.molecule(self) -> Molecule {

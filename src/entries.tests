@@ -26,6 +26,11 @@ test "a file from Windows is read" {
     == [Entry { name: "oxygen", line_number: 1, molecule: read_molecule("O=O") }]
 }
 
+test "each entry keeps its file's name" {
+  found = parse("molecule x\ncode HH\nmolecule y\ncode He", file_name: "a.txt")
+  expect found.size == 2 and found.all(entry => entry.file_name == "a.txt")
+}
+
 test "any molecule is read as it was entered" (seed: Int) {
   molecule = random_molecule(seed, 15)
   expect parse(entry_text("x", molecule)) == [Entry { name: "x", line_number: 1, molecule }]

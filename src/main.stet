@@ -11,7 +11,7 @@ import ./entries { Entry }
 import ./fit { fits }
 import ./kit { Kit, NoSticksLine }
 import ./lines { Mistake }
-import ./report { misfit_text, report }
+import ./report { misfit_text, place_text, report }
 
 // Gives each molecule one code, however its atoms are numbered. Exits with 1 if two are the same.
 data Options {
@@ -74,7 +74,8 @@ fn card_for(entry: Entry) -> Card {
   claim if succeeds { identical(result.entered, entry.molecule) }
 
   Card(entry.molecule) catch e {
-    message = "line {entry.line_number}: the old reader misread the new code {e.code}: {e.reason}"
+    place = place_text(entry.file_name, entry.line_number)
+    message = "{place}: the old reader misread the new code {e.code}: {e.reason}"
     fail Failure { trouble: :misread, message }
   }
 }

@@ -67,9 +67,15 @@ fn parts_text(parts: Parts, kit: Kit?) -> Text {
   text
 }
 
-// Two entries may have one name, so the line tells them apart.
+// Says where an entry or a mistake is.
+pub fn place_text(file_name: Str?, line_number: Int) -> Text {
+  name = file_name else return "line {line_number}"
+  "{printf.replace_control_chars(name)} line {line_number}"
+}
+
+// Two entries may have one name, so the place tells them apart.
 fn title(entry: Entry) -> Text {
-  "{printf.replace_control_chars(entry.name)} (line {entry.line_number})"
+  "{printf.replace_control_chars(entry.name)} ({place_text(entry.file_name, entry.line_number)})"
 }
 
 fn balls_text(parts: Parts) -> Text {
@@ -160,7 +166,8 @@ pub fn misfit_text(entry: Entry, misfit: Misfit, kit: Kit) -> Text {
   }
 
   name = printf.replace_control_chars(entry.name)
-  "line {entry.line_number}: {name}: atom {misfit.atom + 1} ({element}) {problem}"
+  place = place_text(entry.file_name, entry.line_number)
+  "{place}: {name}: atom {misfit.atom + 1} ({element}) {problem}"
 }
 
 // Unlike with_noun, this writes no commas.
