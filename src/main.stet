@@ -1,6 +1,6 @@
-// molcode [--kit KIT] [FILE]
+// molcode [--kit KIT] [FILE...]
 //
-// Reads molecules from the named file, or standard input if there's none, and prints their cards
+// Reads molecules from the named files, or standard input if there are none, and prints their cards
 // and any duplicates. With a kit, it first checks that every atom fits, and it also counts boxes.
 import cli
 import io
@@ -15,11 +15,11 @@ import ./report { misfit_text, place_text, report }
 
 // Gives each molecule one code, however its atoms are numbered. Exits with 1 if two are the same.
 data Options {
-  file: cli.File?,  // the molecules; standard input if it's left out
-  kit: cli.File?,   // what one box holds, to check the molecules against
+  files: List<cli.File>,  // the molecules; standard input if there are no files
+  kit: cli.File?,         // what one box holds, to check the molecules against
 }
 
-Options is cli.Cli { file as "FILE", kit as "--kit KIT" }
+Options is cli.Cli { files as "FILE", kit as "--kit KIT" }
 
 table Trouble | exit_code: u8 {
   bad_input   | 2
@@ -42,14 +42,25 @@ fn read_kit(file: cli.File) -> Kit {
   }
 }
 
-fn read_entries(file: cli.File?, kit: Kit?) -> List<Entry> {
+fn read_entries(file: cli.File?, file_name: Str?, kit: Kit?) -> List<Entry> {
   input = io.reader_or_stdin(file?.path()).read_all() catch e {
     fail Failure { trouble: :bad_input, message: "{e}" }
   }
 
-  entries.parse(input, kit) catch e {
-    fail Failure { trouble: :bad_input, message: "line {e.line_number}: {e.reason}" }
+  entries.parse(input, kit, file_name) catch e {
+    message = "{place_text(file_name, e.line_number)}: {e.reason}"
+    fail Failure { trouble: :bad_input, message }
   }
+}
+
+// Each file is parsed alone, so a stray line at its top can't change the last molecule of the file
+// before. It's also parsed before the next is opened, so the first mistake is the one that's found.
+fn read_all_entries(files: [cli.File], kit: Kit?) -> List<Entry> {
+  if files.size < 2 { return read_entries(files.first(), none, kit) }
+
+  var entered = List<Entry>()
+  for file in files { entered.append(read_entries(file, file.text(), kit)) }
+  entered
 }
 
 fn check_fit(entered: [Entry], kit: Kit) {
@@ -86,7 +97,7 @@ fn run(options: Options) -> Bool {
   claim before report(_, _, _, used) { (used is none) == (options.kit is none) }
 
   kit = options.kit.map(file => read_kit(file))
-  entered = read_entries(options.file, kit)
+  entered = read_all_entries(options.files, kit)
   if kit is some(box) { check_fit(entered, box) }
   cards = entered.map(entry => card_for(entry))
   originals = duplicates.originals(cards)
@@ -101,8 +112,9 @@ fn main() -> u8 {
   options = cli.read<Options>("molcode") catch e { return cli.report(e) }
   has_duplicates = run(options) catch e {
     return match e {
+      // The prefix goes inside, or a file's name that begins like JSON would be escaped.
       Failure(failure) =>
-        io.report(failure.trouble.exit_code, "molcode: {system.unquoted_line(failure.message)}")
+        io.report(failure.trouble.exit_code, system.unquoted_line("molcode: {failure.message}"))
       MisfitsReported(_) => Trouble.bad_input.exit_code
     }
   }
