@@ -4,7 +4,7 @@ import server/scenarios { CommandResult, run_command, start_command, write_file 
 import ./canonical
 import ./molecule { Molecule }
 import ./old_module { OldModule, Reading }
-import ./plain_reader { PlainKit, plain_entries, plain_kit, plain_sticks }
+import ./plain_reader { PlainEntry, PlainKit, Refused, plain_entries, plain_kit, plain_sticks }
 import ./samples { bonds_of, entry_text, random_molecule, shuffled, student_box }
 
 const water = "molecule water\natoms O H H\nbonds 1-2 1-3\n"
@@ -477,31 +477,51 @@ fn plain_misfit(molecule: Molecule, atom: Size, kit: PlainKit) -> Text? {
   "has {counted(sticks, "stick")}, but takes {ball.takes.map(each => "{each}").join(" or ")}"
 }
 
-fn plain_run(input: Str, kit: PlainKit) -> CommandResult {
-  entered = plain_entries(input, kit)
+// A file's contents are none if it's missing.
+data Lesson { name: Text, contents: Text? }
+
+// For a mistake in an entry, this gives only the start of the message, as far as its place.
+fn plain_run(lessons: [Lesson], kit: PlainKit) -> CommandResult {
+  var entered = List<(Text, PlainEntry)>()
+  for lesson in lessons {
+    input = lesson.contents else return refusal_with("\"{lesson.name}\": no such file or folder")
+    lead = if lessons.size == 1 { "line" } else { "{lesson.name} line" }
+    found = plain_entries(input, kit) catch Refused(refused) {
+      return CommandResult { exit_code: 2, stderr: "molcode: {lead} {refused.line_number}: " }
+    }
+
+    for entry in found { entered.push(("{lead} {entry.line_number}", entry)) }
+  }
+
   var stderr = ""
-  for entry in entered {
+  for (place, entry) in entered {
     for atom, symbol in entry.molecule.atoms {
       problem = plain_misfit(entry.molecule, atom, kit) else continue
-      place = "line {entry.line_number}: {entry.name}: atom {atom + 1}"
-      stderr.add("molcode: {place} ({symbol}) {problem}\n")
+      stderr.add("molcode: {place}: {entry.name}: atom {atom + 1} ({symbol}) {problem}\n")
     }
   }
 
   if stderr != "" { return CommandResult { exit_code: 2, stderr } }
 
   var stdout = "", repeats = List<Text>(), models = List<Molecule>(), firsts = Map<Text, Text>()
-  for entry in entered {
-    title = "{entry.name} (line {entry.line_number})"
+  for (place, entry) in entered {
+    title = "{entry.name} ({place})"
     stdout.add("{title}\n{plain_card(entry.molecule)}{plain_boxes([entry.molecule], kit)}\n")
-    first = firsts.get_or_insert(canonical.spell(entry.molecule).code, title)
-    if first == title { models.push(entry.molecule) }
-    if first != title { repeats.push("  {title} is the same as {first}\n") }
+    code = canonical.spell(entry.molecule).code
+    if firsts.get(code) is some(first) {
+      repeats.push("  {title} is the same as {first}\n")
+    } else {
+      firsts[code] = title
+      models.push(entry.molecule)
+    }
   }
 
   stdout.add("{counted(entered.size, "molecule")}, {counted(repeats.size, "duplicate")}\n")
-  stdout.add("{repeats.join("")}\nall models at once\n")
-  stdout.add("{plain_parts(models)}{plain_boxes(models, kit)}")
+  stdout.add(repeats.join(""))
+  if not entered.is_empty() {
+    stdout.add("\nall models at once\n{plain_parts(models)}{plain_boxes(models, kit)}")
+  }
+
   CommandResult { exit_code: if repeats.is_empty() { 0 } else { 1 }, stdout }
 }
 
@@ -522,7 +542,8 @@ test "with any kit, a run gives just what a plain count does" (seed: u32) with s
       }
 
       write_file("kit.txt", kit_text)
-      expect run_command("--kit kit.txt", input: input) == plain_run(input, plain_kit(kit_text))
+      expect run_command("--kit kit.txt", input: input)
+        == plain_run([Lesson { name: "", contents: input }], plain_kit(kit_text))
     }
   })
 }
@@ -751,5 +772,59 @@ test "a file's name is printed as it was typed, apart from control characters" w
 
     write_file(name, "molecule")
     expect run_command(arguments) == refusal_with("{shown} line 1: the molecule has no name")
+  })
+}
+
+const plain_box = """
+  ball C count 6 takes 4
+  ball H count 14 takes 1
+  ball Cl count 2 takes 1
+  sticks 20
+  """
+
+// There are few molecules, in several spellings, so they repeat. The last doesn't fit.
+const spellings: List<Text> = ["C", "CCCl", "ClCC", "C[C]Cl", "C=C", "C1CC1", "CCC", "CClC"]
+
+fn random_lesson(edit rng: random.Rng) -> Text {
+  var lines = List<Text>()
+  for _ in 0..rng.below(4) {
+    for _ in 0..rng.below(3) {
+      lines.push(if rng.chance(0.5) { "# a comment" } else { "" })
+    }
+
+    lines.push("molecule m{rng.below(3)}")
+    lines.push("code {spellings[rng.below(spellings.size)]}")
+    lines.push("fill")
+  }
+
+  if not lines.is_empty() and rng.chance(0.15) { _ = lines.remove(rng.below(lines.size)) }
+  if rng.chance(0.5) { lines.push("") }
+  mark = if rng.chance(0.3) { "\u{feff}" } else { "" }
+  "{mark}{lines.join(if rng.chance(0.3) { "\r\n" } else { "\n" })}"
+}
+
+test "on any files, a run gives just what a plain count does" (seed: u32) with scenarios {
+  var rng = random.new(Int(seed))
+  with_tool(() => {
+    write_file("kit.txt", plain_box)
+    for _ in 0..8 {
+      var choices = List<Lesson>()
+      for name in ["a.txt", "b.txt", "week/a.txt"] {
+        contents = random_lesson(edit rng)
+        write_file(name, contents)
+        choices.push(Lesson { name, contents })
+      }
+
+      if rng.chance(0.2) { choices.push(Lesson { name: "missing.txt", contents: none }) }
+      lessons = List.filled_by(rng.between(1, 4), _ => choices[rng.below(choices.size)])
+      found = run_command("--kit kit.txt {lessons.map(lesson => lesson.name).join(" ")}")
+      expected = plain_run(lessons, plain_kit(plain_box))
+      if expected.stderr.ends_with(": ") {
+        expect found.exit_code == 2 and found.stdout == "" and found.stderr.lines().size == 1
+        expect found.stderr.starts_with(expected.stderr)
+      } else {
+        expect found == expected
+      }
+    }
   })
 }
