@@ -35,8 +35,15 @@ type Draft {
 }
 
 pub fn parse(input: [u8], kit: Kit? = none, file_name: Str? = none) -> List<Entry> {
+  claim if succeeds {
+    every entry in result { entry.file_name == file_name }
+  }
+
   var entries = List<Entry>(), draft: Draft? = none
   each_line(input, line => {
+    invariant every entry in entries { entry.file_name == file_name }
+    invariant if draft is some(open) { open.file_name == file_name }
+
     if line.keyword == "molecule" {
       if draft is some(previous) { entries.push(previous.finish(kit)) }
       if line.rest.is_empty() { fail line.mistake("the molecule has no name") }

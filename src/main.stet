@@ -43,6 +43,10 @@ fn read_kit(file: cli.File) -> Kit {
 }
 
 fn read_entries(file: cli.File?, file_name: Str?, kit: Kit?) -> List<Entry> {
+  claim if succeeds {
+    every entry in result { entry.file_name == file_name }
+  }
+
   input = io.reader_or_stdin(file?.path()).read_all() catch e {
     fail Failure { trouble: :bad_input, message: "{e}" }
   }
@@ -56,6 +60,17 @@ fn read_entries(file: cli.File?, file_name: Str?, kit: Kit?) -> List<Entry> {
 // Each file is parsed alone, so a stray line at its top can't change the last molecule of the file
 // before. It's also parsed before the next is opened, so the first mistake is the one that's found.
 fn read_all_entries(files: [cli.File], kit: Kit?) -> List<Entry> {
+  // Every file is read, in order, and all that's found is kept in that order.
+  claim if succeeds { read_entries.calls.size == max(files.size, 1) }
+  claim before read_entries(file, file_name, _) {
+    file == files.get(read_entries.calls.size)
+      and if files.size < 2 { file_name is none } else { file_name == file?.text() }
+  }
+
+  claim if succeeds {
+    identical(result, read_entries.calls.flat_map(call => call.result else []))
+  }
+
   if files.size < 2 { return read_entries(files.first(), none, kit) }
 
   var entered = List<Entry>()
