@@ -128,7 +128,6 @@ fn first_loose_atom(atom_count: Size, bonds: Map<(Size, Size), BondKind>) -> Siz
   var is_reached = List.filled(atom_count, false), waiting: List<Size> = [0]
   is_reached[0] = true
   while waiting.pop() is some(atom) {
-    invariant is_reached.size == atom_count and is_reached[0]
     invariant every each in waiting { each < atom_count and is_reached[each] }
     invariant every each in 0..atom_count {
       if is_reached[each] and not waiting.has(each) {

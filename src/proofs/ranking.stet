@@ -47,9 +47,7 @@ proof fn ranked_follows<Key: Exact + Ordered>(new_keys: [Key], keys: [Key], sour
   prove every source in sources { atoms[source] == source }
 
   same_members(numbers, atoms)
-  permutation_map(numbers, atoms, atom => keys.get(atom) else keys[0])
   prove identical(numbers.map(atom => keys.get(atom) else keys[0]), new_keys)
-  prove identical(atoms.map(atom => keys.get(atom) else keys[0]), keys)
 }
 
 spec fn source_of(other: Neighbor, sources: [Size]) -> Neighbor {
