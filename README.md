@@ -39,7 +39,7 @@ That prints:
     3 molecules, 1 duplicate
       alcohol (line 10) is the same as ethanol (line 1)
 
-`out/molcode FILE` reads a file in place of standard input. An entry is a `molecule` line, and then either `atoms` and `bonds` lines or one `code` line. Atoms are numbered from 1, hydrogens included, and `1-2`, `1=2` and `1#2` are single, double and triple bonds.
+`out/molcode FILE...` reads files in place of standard input. An entry is a `molecule` line, and then either `atoms` and `bonds` lines or one `code` line. Atoms are numbered from 1, hydrogens included, and `1-2`, `1=2` and `1#2` are single, double and triple bonds.
 
 | Exit code | Meaning |
 |-|-|
@@ -49,8 +49,32 @@ That prints:
 | 3 | The output couldn't be written. |
 | 4 | The old reader didn't recover a molecule from its new code, which is a bug. No card is printed. |
 
+## Several files
+Files are read in the order given, and make one report. Each may begin with a byte order mark, or be empty, and one that's named twice is read twice. With two or more, lines are counted from 1 in each, and come after the file's name as it was typed.
+
+    printf 'molecule water\ncode HOH\n' > catalog.txt
+    printf '# Week 2\nmolecule ice\ncode O[H]H\n' > lesson.txt
+    out/molcode catalog.txt lesson.txt
+
+That prints:
+
+    water (catalog.txt line 1)
+      code    HOH
+      balls   2 H, 1 O
+      sticks  2, for 2 single bonds
+
+    ice (lesson.txt line 2)
+      code    HOH
+      balls   2 H, 1 O
+      sticks  2, for 2 single bonds
+
+    2 molecules, 1 duplicate
+      ice (lesson.txt line 2) is the same as water (catalog.txt line 1)
+
+Messages name the file too, as in `molcode: lesson.txt line 9: fill is given twice`. Only the first mistake in the files' order is reported, and a file that can't be read counts as one. An entry ends with its file, so a stray line at the top of the next is a mistake, and never part of that entry.
+
 ## With a kit
-`out/molcode --kit KIT [FILE]` first reads KIT, which describes one box:
+`out/molcode --kit KIT [FILE...]` first reads KIT, which describes one box:
 
     ball C count 6 takes 4
     ball H count 14 takes 1
@@ -94,7 +118,7 @@ That prints:
       sticks  8, for 8 single bonds
       boxes   3, as one is short of 2 S
 
-**Misfits.** After any filling, each atom must be in the kit and hold a number of sticks that its ball takes. Every one that doesn't is reported on standard error, at its entry's `molecule` line. Atoms are numbered as entered, or as written in the code. Any other mistake is reported alone.
+**Misfits.** After any filling, each atom must be in the kit and hold a number of sticks that its ball takes. Every one that doesn't is reported on standard error, at its entry's `molecule` line. They're listed by file, then entry, then atom. Atoms are numbered as entered, or as written in the code. Any other mistake is reported alone.
 
     molcode: line 7: thiol: atom 1 (S) has 1 stick, but takes 2 or 4 or 6
     molcode: line 9: acid: atom 1 (Hcl) isn't in the kit
@@ -105,7 +129,6 @@ That prints:
 - There's one kind of stick. A double bond needs two, and a triple bond three.
 - Loose pieces are refused, even with `fill`. So a salt can't be entered as separate ions.
 - A slow molecule is never given up on, and holds up the whole run. An atom that's bonded to every atom of nine rings, of 3 to 11 carbons, has 64 atoms and takes over two minutes. A chain with a norbornyl and a dicyclopropylmethyl group on each of 12 carbons takes 10 seconds, which doubles with each further carbon.
-- A run reads one file of entries. To compare lessons, join them, and leave out any byte order mark after the first.
 - A typo that leaves a valid entry, and still fits any kit that's given, can't be noticed. `fill` can hide a forgotten bond: a ring that has lost one becomes a chain with two more hydrogens.
 
 ## The notation
@@ -116,6 +139,7 @@ Each atom is bonded to the one before it, with `=` for a double bond and `#` for
 
 **Proved,** for every run that doesn't crash or go on forever.
 - Two cards count as duplicates exactly when their codes are equal. Their molecules then have the same atoms and connections, which rests on the check above and on one that the reader read both codes alike. Printing the list of duplicates and choosing the exit code are only tested.
+- If the files are accepted, each was read in its turn, and the run's entries are just those that were found in them, in that order. With two or more, each entry has the name that was given for its file. Opening the right file, counting its lines and printing the places are only tested.
 - Renumbering a molecule changes no atom's rank, whether at first or after the same atom is chosen to break a tie. Nor does it change which atoms are in the next tie to be broken. The proof stops there, short of the code itself.
 - Atoms and bonds are accepted as a molecule exactly when there's an atom, each bond joins two different atoms that exist, no bond is given twice, and all the atoms are in one piece. The molecule has just those atoms and bonds.
 - A word that's accepted as a bond is just its two numbers and its sign. Before any filling, an entry's molecule is made from all the atoms and bonds that were collected from its lines, or else from its only code. Collecting them is only tested.
@@ -130,6 +154,7 @@ Each atom is bonded to the one before it, with `=` for a double bond and `#` for
 - A molecule keeps its code from one release to the next. About 90,000 entries' codes are pinned, in test/kept_codes.py and src/canonical.tests.
 - A damaged file of entries, or a damaged kit, is read as just what it says, or refused at the line of its first mistake. A second reader, written from this page, is the judge. The tests put about 25 different typos at each place in a sample of each. For entries, they also lose, repeat and join lines, and end lines with every kind of line break.
 - The report's layout, which is compared with a plain count on random catalogs and kits.
+- Each file and line that's printed is the right one, the first mistake is the one reported, and duplicates are found across files. Runs on random files, some of them damaged, missing or named twice, are compared with the second reader. A run on 5,000 files is compared with one on the same files joined.
 - The Python module, and passing values to and from it.
 
-100,000 entries take about 20 seconds if their sizes are spread up to 80 atoms, and a minute if they're all rings of that size. A hydrocarbon chain of 9,000 atoms takes about a second. There's no limit on size or time, and one molecule that's built from many different rings that look alike can take minutes or more, even with only 64 atoms. Limits, above, has examples.
+100,000 entries take about 20 seconds if their sizes are spread up to 80 atoms, and a minute if they're all rings of that size. Giving each its own file adds little. A hydrocarbon chain of 9,000 atoms takes about a second. There's no limit on size or time, and one molecule that's built from many different rings that look alike can take minutes or more, even with only 64 atoms. Limits, above, has examples.
