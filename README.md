@@ -135,18 +135,19 @@ That prints:
 Each atom is bonded to the one before it, with `=` for a double bond and `#` for a triple: `HC#N`. Square brackets hold a branch: `HN[H]H`. A digit opens a ring, the same digit closes it, and it can then be used again: `C1CC1N1NN1`. The top of legacy/kit_codes.py has the details.
 
 ## How sure it is
-**Checked on every run.** The old reader recovers exactly the same atoms and bonds from every new code. It's proved that no card can be made without passing that check, and that the check passes exactly when the reader found the same molecule, with its atoms in the order that the writer gave. That the writer and the reader always agree is only tested.
+**Checked on every run.** The old reader recovers exactly the same atoms and bonds from every new code. It's proved that no card can be made without passing that check, and that the check passes exactly when the reader found the same molecule, atom for atom. That the writer and the reader always agree is only tested.
 
-**Proved,** for every run that doesn't crash or go on forever.
-- Two cards count as duplicates exactly when their codes are equal. Their molecules then have the same atoms and connections, which rests on the check above and on one that the reader read both codes alike. Printing the list of duplicates and choosing the exit code are only tested.
-- If the files are accepted, each was read in its turn, and the run's entries are just those that were found in them, in that order. With two or more, each entry has the name that was given for its file. Opening the right file, counting its lines and printing the places are only tested.
-- Renumbering a molecule changes no atom's rank, whether at first or after the same atom is chosen to break a tie. Nor does it change which atoms are in the next tie to be broken. The proof stops there, short of the code itself.
-- Atoms and bonds are accepted as a molecule exactly when there's an atom, each bond joins two different atoms that exist, no bond is given twice, and all the atoms are in one piece. The molecule has just those atoms and bonds.
-- A word that's accepted as a bond is just its two numbers and its sign. Before any filling, an entry's molecule is made from all the atoms and bonds that were collected from its lines, or else from its only code. Collecting them is only tested.
-- A model gets one ball for each atom, and one, two or three sticks for each single, double or triple bond. Each element's balls are counted once, and the text about sticks gives their total and the number of each kind of bond. Writing the balls' counts out as text, and putting both on the right card, are only tested.
-- With a kit, the cards are only made up if every atom fits, and the check of fit only fails if one doesn't. The misfits that it finds are just the atoms that don't fit, in order, each with the sticks that it holds. Wording and printing them are only tested.
-- Filling keeps the entered atoms and bonds, and adds only hydrogens with one single bond each, which fit if the kit's H takes 1. Each atom ends up with the number of sticks that's described above. Noticing an entry's `fill` line is only tested.
-- The number that's written for some parts' boxes is enough for all their balls and sticks, and one fewer isn't. The parts for all models at once are the sum of those on the cards that aren't duplicates. Saying what one box lacks, and putting the line under the right parts, are only tested.
+**Proved,** for every run that doesn't crash or go on forever. These rules start from what was read, and stop short of the printed report. So finding every entry in a file, collecting its atoms, bonds and `fill` line, and reading the kit are only tested. So are wording the messages, printing each result in its right place, and choosing the exit code.
+- Two cards count as duplicates exactly when their codes are equal. Molecules with different atoms or connections never do, thanks to checks made on every run.
+- Unless there's a mistake, every file is read, in the order given. Joining the files' entries loses none, adds none and keeps their order. With two or more files, each entry carries its own file's name.
+- Renumbering a molecule doesn't change how its atoms are ranked, or which of them are tied. That stays so after a tie is broken in favor of the same atom. That the code itself doesn't change is only tested.
+- Atoms and bonds make a molecule exactly when there's an atom, each bond joins two different atoms that exist, no bond is given twice, and all the atoms are in one piece.
+- A word such as `1=2` is never taken for some other bond. Before any filling, an entry's molecule has just the atoms and bonds that were collected for it, from its lines or from its one code.
+- A model gets one ball for each atom, and one, two or three sticks for each single, double or triple bond. The numbers on a `sticks` line are right. Writing out the `balls` line is only tested.
+- With a kit, there are no cards unless every atom fits. The misfits that are found are just the atoms that don't fit, in order, each with the sticks that it holds.
+- Filling keeps the entered atoms and bonds, and adds only hydrogens, each with one single bond. Each atom gains just as many as Filling, above, says. The new hydrogens fit if the kit's H takes 1.
+- The number on a `boxes` line is enough for all the balls and sticks, and one fewer isn't. Saying what one box lacks is only tested.
+- The parts for all models at once are the sum of those on the cards that aren't duplicates.
 
 **Only tested.**
 - Renumbering never changes a code, so no duplicate is missed. What the proof leaves out is the search through the ties, its skipping of repeats, the ties that it leaves between identical branches, and the writer. The tests cover every skeleton of up to 7 atoms, random molecules against a search of all numberings, and cages of up to 80 atoms whose unlike atoms look alike.
