@@ -4,7 +4,7 @@
 **No bug found.**
 
 ### Tried, on the built program
-- **Renumbering.** 4,000 symmetric and look-alike skeletons, each numbered 8 ways, and about 100 polymers, dendrimers and large rings, each numbered twice. Every one that finished had a single code. Seven polymers of 2,200 atoms or more were stopped after 40 seconds.
+- **Renumbering.** 4,000 symmetric and look-alike skeletons, each numbered 8 ways, and 86 polymers, dendrimers and large rings, each numbered twice. Every one that finished had a single code. Seven polymers of 2,200 atoms or more were stopped after 40 seconds for the two numberings.
 - **Whole runs.** 600 random runs with a kit and two to four files, against a count written for this review. They mixed codes, `fill`, byte order marks, CR LF and names such as `molecule` and `x (f0 line 1)`. Cards apart from their codes, duplicates, misfits, boxes, places and exit codes all matched.
 - **Files.** Links, pipes, a folder, a slow writer, a file replaced during the run, one cut short, one named 500 times with few file handles, and the program's own output. Names with control characters, direction marks, backslashes, bytes that aren't UTF-8, or 3,800 characters. Full or closed output, and stray Python modules and settings.
 - **Edges and size.** Atom numbers from 0 to 2^63 - 1, UTF-16 and Latin-1 text, odd line breaks, and a ball that takes 0. 100,000 filled entries took 11 s, and an atom with 200,000 bonds took 1 s.
