@@ -828,3 +828,64 @@ test "on any files, a run gives just what a plain count does" (seed: u32) with s
     }
   })
 }
+
+const wrapped_code =
+  "this may be the rest of the code above; join the lines, or put a space after #"
+
+test "a code that's wrapped before a triple bond is refused" with scenarios {
+  expect_refusal(
+    "molecule ethane\nfill\ncode CC\nmolecule acetonitrile\nfill\ncode CC\n#N\n",
+    "molcode: line 7: {wrapped_code}\n",
+  )
+}
+
+test "so is one that's wrapped before a ring's triple bond, without a kit" with scenarios {
+  ring = "molecule ring\r\ncode C\r\n  #1CCCCCCC1 \r\n"
+  expect run_on([("a.txt", "molecule water\ncode HOH\n"), ("b.txt", ring)], "a.txt b.txt")
+    == refusal_with("b.txt line 3: {wrapped_code}")
+}
+
+test "every other comment stays a comment" with scenarios {
+  lesson = """
+    molecule water
+    code HOH
+    #Week 2
+    molecule oxygen
+    code O=O
+
+    #N
+    molecule ice
+    code O[H]H
+    #fill
+    molecule steam
+    code HOH
+
+    """
+
+  stdout = """
+    water (a.txt line 1)
+    {water_card}
+    oxygen (a.txt line 4)
+      code    O=O
+      balls   2 O
+      sticks  2, for 1 double bond
+
+    ice (a.txt line 8)
+    {water_card}
+    steam (a.txt line 11)
+    {water_card}
+    helium (b.txt line 2)
+      code    He
+      balls   1 He
+      sticks  0
+
+    5 molecules, 2 duplicates
+      ice (a.txt line 8) is the same as water (a.txt line 1)
+      steam (a.txt line 11) is the same as water (a.txt line 1)
+
+    """
+
+  next_lesson = "#TODO\nmolecule helium\ncode He\n# N\n#N\n"
+  expect run_on([("a.txt", lesson), ("b.txt", next_lesson)], "a.txt b.txt")
+    == CommandResult { exit_code: 1, stdout }
+}
