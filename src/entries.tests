@@ -1,6 +1,7 @@
 import random
+import ./old_module { OldModule }
 import ./plain_reader { PlainEntry, Refused, plain_entries, plain_kit }
-import ./samples { entry_text, line_breaks, random_molecule, slips_at, student_box }
+import ./samples { bonds_of, entry_text, line_breaks, random_molecule, slips_at, student_box }
 
 test "entries can have comments, and spread their atoms and bonds over lines" {
   input = """
@@ -96,6 +97,29 @@ test "a code stands in for atoms and bonds" {
   expect parse("molecule x\ncode HC#N") == parse("molecule x\natoms H C N\nbonds 1-2 2#3")
   expect mistake_in("molecule x\ncode C1CC") == "2: ring 1 is never closed"
   expect mistake_in("molecule x\ncode HO H") == "2: expected an atom at character 3"
+}
+
+// This doesn't ask the second reader, which would share any gap in the rule for comments.
+fn expect_wraps_refused(code: Str) {
+  kit = Kit.parse(student_box)
+  expect mistake_in("molecule x\ncode {code}") == "none"
+  for at in 0..code.size {
+    if code[at] is 'a'..='z' { continue }  // This is inside a symbol.
+    (start, rest) = (code[..at], code[at..])
+    expect parse("molecule x\ncode {start}\n{rest}") fails Mistake { .. }
+    expect parse("molecule x\r\n code\t{start} \r\n\t{rest} \r\nfill", kit) fails Mistake { .. }
+  }
+}
+
+test "a code is refused wherever it's wrapped" (seed: Int) {
+  molecule = random_molecule(seed, 8)
+  expect_wraps_refused(OldModule.write(molecule.atoms, bonds_of(molecule)))
+}
+
+test "so is one with any symbol or ring label after a triple bond" {
+  label = each("1", "2", "3", "4", "5", "6", "7", "8", "9", "<10>", "<987>")
+  expect_wraps_refused("C#{label}CC{label}")
+  for capital in "ABCDEFGHIJKLMNOPQRSTUVWXYZ".chars { expect_wraps_refused("C#{capital}a") }
 }
 
 test "a code can't be mixed with anything else" {
@@ -203,6 +227,39 @@ const lesson = "molecule x\nfill\natoms S N H\nbonds 1=2 1-3\n\nmolecule y\ncode
 test "so is one with fill lines" {
   at = each(0..lesson.size)
   for damaged in slips_at(at, lesson) { expect_plain_reading(damaged, student_box) }
+}
+
+// One slip can make each of these comments look like the rest of a code.
+const commented = """
+  molecule a
+  code C
+  #cN
+  molecule b
+  code C
+
+  #N
+  molecule c
+  code C
+  #1 C
+  molecule d
+  code C
+  # <
+  #N
+  molecule e
+  atoms C
+  #N
+  """
+
+test "so is one with comments after its codes" {
+  expect parse(commented).size == 5
+  at = each(0..commented.size)
+  for damaged in slips_at(at, commented) { expect_plain_reading(damaged) }
+}
+
+test "so is one with any byte after the # that follows a code" {
+  for byte in 0..256 {
+    expect_plain_reading(concat(["molecule x\ncode C\n#", [u8(byte)]]))
+  }
 }
 
 type Damage = drop_line(u8) | copy_line(u8, u8) | join_lines(u8) | overwrite(u8, u8, u8)

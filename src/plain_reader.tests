@@ -43,6 +43,10 @@ fn words_of(line: [u8]) -> List<Text> {
   line.utf8_lossy().split_in(spaces).filter(word => word != "").map(word => Text(word))
 }
 
+// How the rest of a code can begin, if it's wrapped before a triple bond.
+const code_openings: List<Text> =
+  "ABCDEFGHIJKLMNOPQRSTUVWXYZ123456789<".char_list().map(letter => "#{letter}")
+
 // Reads the lines from one `molecule` line to the next, or those before the first.
 fn read_entry(lines: [[u8]], start: Int, end: Int, kit: PlainKit?) -> PlainEntry? {
   var name: Text? = none, atoms = List<Element>(), bonds = List<Bond>(), coded = List<Molecule>()
@@ -51,6 +55,11 @@ fn read_entry(lines: [[u8]], start: Int, end: Int, kit: PlainKit?) -> PlainEntry
     refused = Refused { line_number: at + 1 }
     line = text_of(lines[at]) else fail refused
     words = words_of(line)
+    is_after_code = at > 0 and words_of(lines[at - 1]).first() == "code"
+    if is_after_code and words.size == 1 and code_openings.has(words[0].first_bytes(2)) {
+      fail refused
+    }
+
     if words.is_empty() or words[0].starts_with("#") { continue }
     if words[0] == "molecule" and words.size > 1 {
       name = line.trim_chars(spaces)["molecule".size..].trim_chars(spaces)
