@@ -41,6 +41,10 @@ That prints:
 
 `out/molcode FILE...` reads files in place of standard input. An entry is a `molecule` line, and then either `atoms` and `bonds` lines or one `code` line. Atoms are numbered from 1, hydrogens included, and `1-2`, `1=2` and `1#2` are single, double and triple bonds.
 
+Blank lines are skipped, and so are comments, which are lines that begin with `#`. **A code has to be on one line,** and the rest of one that's wrapped before a triple bond looks like a comment. So a line is a mistake if it's the very next line after a `code` line in the same file, is a single word, and begins with `#` and then a capital from A to Z, a digit from 1 to 9, or `<`. Blanks around it don't matter. After a code, `#N` and `#TODO` are refused, but `# N`, `#Week 2` and `#fill` are comments.
+
+    molcode: line 4: this may be the rest of the code above; join the lines, or put a space after #
+
 | Exit code | Meaning |
 |-|-|
 | 0 | There are no duplicates. |
@@ -154,6 +158,7 @@ Each atom is bonded to the one before it, with `=` for a double bond and `#` for
 - A filled entry gets the same code as that molecule typed in full. The two may be numbered differently, so this rests on the line above.
 - A molecule keeps its code from one release to the next. About 90,000 entries' codes are pinned, in test/kept_codes.py and src/canonical.tests.
 - A damaged file of entries, or a damaged kit, is read as just what it says, or refused at the line of its first mistake. A second reader, written from this page, is the judge. The tests put about 25 different typos at each place in a sample of each. For entries, they also lose, repeat and join lines, and end lines with every kind of line break.
+- A code that's broken across two neighboring lines, anywhere but inside a symbol, is refused. The tests break random codes at every such place.
 - The report's layout, which is compared with a plain count on random catalogs and kits.
 - Each file and line that's printed is the right one, the first mistake is the one reported, and duplicates are found across files. Runs on random files, some of them damaged, missing or named twice, are compared with the second reader. A run on 5,000 files is compared with one on the same files joined.
 - The Python module, and passing values to and from it.

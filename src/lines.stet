@@ -7,7 +7,7 @@ pub fn Line.mistake(self, reason: Str) -> Mistake { Mistake { line_number: @numb
 
 // Each line is handled before the next is looked at, so the first mistake is the one that's found.
 pub fn each_line<E>(input: [u8], handle: fn(Line) fails E) {
-  var line_number = 0
+  var line_number = 0, last_code_line: Int? = none
   for bytes in (input.strip_prefix("\u{feff}") else input).split('\n') {
     line_number += 1
     line = bytes.trim().utf8() else fail Mistake { line_number, reason: "the line isn't UTF-8" }
@@ -15,12 +15,25 @@ pub fn each_line<E>(input: [u8], handle: fn(Line) fails E) {
       fail Mistake { line_number, reason: "the line has a line break that isn't LF or CR LF" }
     }
 
+    // This only arises in entries, since a kit is refused at a code line.
+    if last_code_line == line_number - 1 and may_be_rest_of_code(line) {
+      reason = "this may be the rest of the code above; join the lines, or put a space after #"
+      fail Mistake { line_number, reason }
+    }
+
     // Only a whole line can be a comment, since # is also a triple bond.
     if line.is_empty() or line.starts_with("#") { continue }
 
     keyword = line.words().first() else panic("a line that isn't blank has a word")
+    if keyword == "code" { last_code_line = line_number }
     handle(Line { number: line_number, keyword, rest: line[keyword.size..].trim() })
   }
+}
+
+// The rest of a code that's wrapped before a triple bond would otherwise pass as a comment. In a
+// code, # is always followed by a symbol or a ring's label.
+fn may_be_rest_of_code(line: Str) -> Bool {
+  line.bytes is ['#', 'A'..='Z' | '1'..='9' | '<', ..] and line.words().count() == 1
 }
 
 // Editors disagree on whether these end a line, so there's no telling if what follows one belongs
