@@ -889,3 +889,27 @@ test "every other comment stays a comment" with scenarios {
   expect run_on([("a.txt", lesson), ("b.txt", next_lesson)], "a.txt b.txt")
     == CommandResult { exit_code: 1, stdout }
 }
+
+test "a second kit is refused, however it's written, before anything is read" with scenarios {
+  files: [(Str, [u8])] = [
+    ("small.txt", "ball C count 1 takes 4\nball H count 4 takes 1\nsticks 4\n"),
+    ("bad.txt", "sticks 0"),
+  ]
+
+  arguments = each(
+    "--kit kit.txt --kit small.txt",
+    "--kit=kit.txt water.txt --kit kit.txt",
+    "water.txt --kit kit.txt --kit=small.txt",
+    "--kit=kit.txt --kit=kit.txt --kit=kit.txt",
+    "--kit missing.txt --kit kit.txt water.txt",
+    "--kit bad.txt --kit bad.txt missing.txt",
+    "--kit= --kit kit.txt water.txt",
+    "--kit kit.txt --kit '' water.txt",
+  )
+
+  with_tool(() => {
+    for (name, contents) in files { write_file(name, contents) }
+    expect run_command(arguments, input: "molecule ethane\ncode CC\nfill\n")
+      == refusal_with("--kit was given twice (see --help)")
+  })
+}
