@@ -16,6 +16,7 @@
 10. The boxes stated are always enough, and one fewer never is.
 11. Every file and line that's printed is where that entry or mistake really is.
 12. A code that's broken across two neighboring lines, anywhere but inside a symbol, is never read as some other molecule.
+13. A kit that's named is either used or refused, and never ignored.
 
 ## Other rules
 - A symbol is a capital and any small letters. It needn't be a real element's, so R and X work.

@@ -49,7 +49,7 @@ Blank lines are skipped, and so are comments, which are lines that begin with `#
 |-|-|
 | 0 | There are no duplicates. |
 | 1 | There are duplicates. |
-| 2 | The input or the kit has a mistake or can't be read, or an atom doesn't fit the kit. No card is printed. |
+| 2 | The command line has a mistake, the input or the kit has one or can't be read, or an atom doesn't fit the kit. No card is printed. |
 | 3 | The output couldn't be written. |
 | 4 | The old reader didn't recover a molecule from its new code, which is a bug. No card is printed. |
 
@@ -86,6 +86,8 @@ Messages name the file too, as in `molcode: lesson.txt line 9: fill is given twi
     sticks 20
 
 It has one `ball` line for each symbol and one `sticks` line, in any order, with comments and blank lines as for entries. Counts run from 1 to 9999. `takes` lists the numbers of sticks that the ball may hold, from 0 to 12.
+
+A run has one kit. Giving `--kit` more than once is a mistake, even for the same kit, and is refused before anything is read.
 
 **Filling.** An entry may have one `fill` line, if the kit's H takes 1. Each atom then gains single-bonded hydrogens until it holds the least number that its ball takes and that isn't below what it has. If there's no such number, it gains none. The filled molecule is the one that's coded, counted and compared.
 
@@ -159,6 +161,7 @@ Each atom is bonded to the one before it, with `=` for a double bond and `#` for
 - A molecule keeps its code from one release to the next. About 90,000 entries' codes are pinned, in test/kept_codes.py and src/canonical.tests.
 - A damaged file of entries, or a damaged kit, is read as just what it says, or refused at the line of its first mistake. A second reader, written from this page, is the judge. The tests put about 25 different typos at each place in a sample of each. For entries, they also lose, repeat and join lines, and end lines with every kind of line break.
 - A code that's broken across two neighboring lines, anywhere but inside a symbol, is refused. The tests break random codes at every such place.
+- A second `--kit` is refused, however it's written.
 - The report's layout, which is compared with a plain count on random catalogs and kits.
 - Each file and line that's printed is the right one, the first mistake is the one reported, and duplicates are found across files. Runs on random files, some of them damaged, missing or named twice, are compared with the second reader. A run on 5,000 files is compared with one on the same files joined.
 - The Python module, and passing values to and from it.

@@ -124,7 +124,7 @@ fn run(options: Options) -> Bool {
 }
 
 fn main() -> u8 {
-  options = cli.read<Options>("molcode") catch e { return cli.report(e) }
+  options = cli.read<Options>("molcode", reject_repeats: true) catch e { return cli.report(e) }
   has_duplicates = run(options) catch e {
     return match e {
       // The prefix goes inside, or a file's name that begins like JSON would be escaped.
