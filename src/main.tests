@@ -913,3 +913,47 @@ test "a second kit is refused, however it's written, before anything is read" wi
       == refusal_with("--kit was given twice (see --help)")
   })
 }
+
+test "lessons and kits that begin with byte order marks can be joined" with scenarios {
+  kit_text = "\u{feff}ball H count 2 takes 1\n\u{feff}ball O count 2 takes 2\nsticks 4\n"
+  input = """
+    \u{feff}molecule water
+    code HOH
+    \u{feff}\u{feff}# Week 2
+    \u{feff}
+    \u{feff}molecule oxygen
+    code O=O
+
+    """
+
+  stdout = """
+    water (line 1)
+    {water_card}  boxes   1
+
+    oxygen (line 5)
+      code    O=O
+      balls   2 O
+      sticks  2, for 1 double bond
+      boxes   1
+
+    2 molecules, 0 duplicates
+
+    all models at once
+      balls   2 H, 3 O
+      sticks  4, for 2 single bonds and 1 double bond
+      boxes   2, as one is short of 1 O
+
+    """
+
+  with_tool(() => {
+    write_file("kit.txt", kit_text)
+    expect run_command("--kit kit.txt", input: input) == CommandResult { stdout }
+  })
+}
+
+test "byte order marks don't hide a wrapped code" with scenarios {
+  with_tool(() => {
+    expect run_command("", input: "molecule ring\n\u{feff}code C\n\u{feff}#<10>CCCCCCC<10>")
+      == refusal_with("line 3: {wrapped_code}")
+  })
+}
