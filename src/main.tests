@@ -5,7 +5,9 @@ import ./canonical
 import ./molecule { Molecule }
 import ./old_module { OldModule, Reading }
 import ./plain_reader { PlainEntry, PlainKit, Refused, plain_entries, plain_kit, plain_sticks }
-import ./samples { bonds_of, entry_text, random_molecule, shuffled, student_box }
+import ./samples {
+  bonds_of, entry_text, random_molecule, shuffled, slips_at, student_box, with_marks,
+}
 
 const water = "molecule water\natoms O H H\nbonds 1-2 1-3\n"
 
@@ -955,5 +957,36 @@ test "byte order marks don't hide a wrapped code" with scenarios {
   with_tool(() => {
     expect run_command("", input: "molecule ring\n\u{feff}code C\n\u{feff}#<10>CCCCCCC<10>")
       == refusal_with("line 3: {wrapped_code}")
+  })
+}
+
+// Half of the copies have one slip.
+fn maybe_damaged(file: [u8], edit rng: random.Rng) -> List<u8> {
+  if file.is_empty() or rng.chance(0.5) { return copy file }
+  copies = slips_at(rng.below(file.size), file)
+  copies[rng.below(copies.size)]
+}
+
+test "byte order marks at the starts of lines never change an answer" (seed: u32) with scenarios {
+  var rng = random.new(Int(seed))
+  with_tool(() => {
+    for _ in 0..4 {
+      kit_text = maybe_damaged(student_box, edit rng)
+      lesson = random_lesson(edit rng) + if rng.chance(0.2) { "\ncode C\n#N" } else { "" }
+      input = maybe_damaged(lesson, edit rng)
+      arguments = [
+        "lesson.txt",
+        "--kit kit.txt lesson.txt",
+        "--kit kit.txt lesson.txt water.txt",
+      ][rng.below(3)]
+
+      write_file("kit.txt", kit_text)
+      write_file("lesson.txt", input)
+      expected = run_command(arguments)
+
+      write_file("kit.txt", with_marks(kit_text, edit rng))
+      write_file("lesson.txt", with_marks(input, edit rng))
+      expect run_command(arguments) == expected
+    }
   })
 }

@@ -10,7 +10,12 @@ pub data PlainKit { balls: List<PlainBall>, sticks: Int }
 const spaces = ascii_set(" \t\r\u{c}")
 
 fn lines_of(input: [u8]) -> List<[u8]> {
-  (if input.starts_with([0xef, 0xbb, 0xbf]) { input[3..] } else { input }).split('\n').list()
+  input.split('\n').map(line => line[3 * marks_before(line)..])
+}
+
+// Counts the byte order marks that a line begins with.
+fn marks_before(line: [u8]) -> Int {
+  if line is [0xef, 0xbb, 0xbf, ..] { 1 + marks_before(line[3..]) } else { 0 }
 }
 
 pub fn plain_entries(input: [u8], kit: PlainKit? = none) -> List<PlainEntry> {

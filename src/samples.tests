@@ -98,7 +98,8 @@ pub const line_breaks: List<Text> = [
 // One byte of each kind that the formats know, and some that they don't.
 const typos: List<u8> = concat(["012-=#+,._ \t\r\nCcl[]<>()\u{b}", [0, 0xa0, 0xff]])
 
-// Copies of a file that's cut off at one place, or has a byte lost, added or changed there.
+// Copies of a file that's cut off at one place, or has a byte lost, added or changed there, or
+// gains a line break or a byte order mark.
 pub fn slips_at(at: Size, file: [u8]) -> List<List<u8>> {
   (before, after) = (file[..at], file[at..])
   var copies: List<List<u8>> = [copy before, before + after[1..]]
@@ -107,5 +108,11 @@ pub fn slips_at(at: Size, file: [u8]) -> List<List<u8>> {
   }
 
   for line_break in line_breaks { copies.push(concat([before, line_break, after])) }
+  copies.push(concat([before, "\u{feff}", after]))
   copies
+}
+
+// Puts from none to three byte order marks at the start of each line.
+pub fn with_marks(file: [u8], edit rng: random.Rng) -> List<u8> {
+  file.split('\n').map(line => concat(["\u{feff}".repeat(rng.below(4)), line])).join("\n")
 }
