@@ -17,11 +17,13 @@
 11. Every file and line that's printed is where that entry or mistake really is.
 12. A code that's broken across two neighboring lines, anywhere but inside a symbol, is never read as some other molecule.
 13. A kit that's named is either used or refused, and never ignored.
+14. Byte order marks at the start of a line never change a run's answer.
 
 ## Other rules
 - A symbol is a capital and any small letters. It needn't be a real element's, so R and X work.
 - Without a kit, an atom may have any symbol and any number of bonds. With one, only the kit's rules are checked, and no other chemistry.
 - A line ends with LF or CR LF, or at the end of its file. Any other line break inside a line is a mistake, even in a comment or a name. Those are a lone CR, a vertical tab, a form feed, U+0085, U+2028 and U+2029.
+- A byte order mark that comes after anything else in its line, even a blank, is an ordinary character. It's allowed in a name or a comment, and is a mistake anywhere else.
 - Only a whole line can be a comment, since `#` is also a triple bond.
 - If the first part of a wrapped code isn't a code by itself, as with `code C1CC` and then `#CC1`, that's the mistake that's reported, at the `code` line.
 - An entry may have several `atoms` and `bonds` lines, in any order. Its atoms are numbered straight through.

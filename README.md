@@ -45,6 +45,8 @@ Blank lines are skipped, and so are comments, which are lines that begin with `#
 
     molcode: line 4: this may be the rest of the code above; join the lines, or put a space after #
 
+Byte order marks at the very start of any line are skipped, in entries and in kits, so files that begin with one can be joined.
+
 | Exit code | Meaning |
 |-|-|
 | 0 | There are no duplicates. |
@@ -54,7 +56,7 @@ Blank lines are skipped, and so are comments, which are lines that begin with `#
 | 4 | The old reader didn't recover a molecule from its new code, which is a bug. No card is printed. |
 
 ## Several files
-Files are read in the order given, and make one report. Each may begin with a byte order mark, or be empty, and one that's named twice is read twice. With two or more, lines are counted from 1 in each, and come after the file's name as it was typed.
+Files are read in the order given, and make one report. Each may be empty, and one that's named twice is read twice. With two or more, lines are counted from 1 in each, and come after the file's name as it was typed.
 
     printf 'molecule water\ncode HOH\n' > catalog.txt
     printf '# Week 2\nmolecule ice\ncode O[H]H\n' > lesson.txt
@@ -162,6 +164,7 @@ Each atom is bonded to the one before it, with `=` for a double bond and `#` for
 - A damaged file of entries, or a damaged kit, is read as just what it says, or refused at the line of its first mistake. A second reader, written from this page, is the judge. The tests put about 25 different typos at each place in a sample of each. For entries, they also lose, repeat and join lines, and end lines with every kind of line break.
 - A code that's broken across two neighboring lines, anywhere but inside a symbol, is refused. The tests break random codes at every such place.
 - A second `--kit` is refused, however it's written.
+- Byte order marks at the start of a line never change a run's answer. Random lessons and kits, some of them damaged, are run with and without them.
 - The report's layout, which is compared with a plain count on random catalogs and kits.
 - Each file and line that's printed is the right one, the first mistake is the one reported, and duplicates are found across files. Runs on random files, some of them damaged, missing or named twice, are compared with the second reader. A run on 5,000 files is compared with one on the same files joined.
 - The Python module, and passing values to and from it.

@@ -8,9 +8,10 @@ pub fn Line.mistake(self, reason: Str) -> Mistake { Mistake { line_number: @numb
 // Each line is handled before the next is looked at, so the first mistake is the one that's found.
 pub fn each_line<E>(input: [u8], handle: fn(Line) fails E) {
   var line_number = 0, last_code_line: Int? = none
-  for bytes in (input.strip_prefix("\u{feff}") else input).split('\n') {
+  for bytes in input.split('\n') {
     line_number += 1
-    line = bytes.trim().utf8() else fail Mistake { line_number, reason: "the line isn't UTF-8" }
+    text = bytes.utf8() else fail Mistake { line_number, reason: "the line isn't UTF-8" }
+    line = without_leading_marks(text).trim()
     if has_line_break(line) {
       fail Mistake { line_number, reason: "the line has a line break that isn't LF or CR LF" }
     }
@@ -28,6 +29,13 @@ pub fn each_line<E>(input: [u8], handle: fn(Line) fails E) {
     if keyword == "code" { last_code_line = line_number }
     handle(Line { number: line_number, keyword, rest: line[keyword.size..].trim() })
   }
+}
+
+// Any line may begin with byte order marks, since files that begin with one get joined.
+fn without_leading_marks(line: Str) -> Str {
+  var rest = line
+  while rest.strip_prefix("\u{feff}") is some(shorter) { rest = shorter }
+  rest
 }
 
 // The rest of a code that's wrapped before a triple bond would otherwise pass as a comment. In a
