@@ -1,7 +1,7 @@
 # Notes
 
 ## Open questions
-- May an entry run on from one file into the next? The ticket on several files asks for the same results as joining them, where it can. But then a lesson that has lost its first `molecule` line changes the last molecule of the lesson before, as a stray `bonds 3-1` turns a chain into a ring. That breaks rule 6, so an entry ends with its file, and such a line is a mistake, as it is when its file is read alone.
+None.
 
 ## Rules that must always hold
 1. Renumbering a molecule's atoms never changes its code.
@@ -9,7 +9,7 @@
 3. Molecules with different connections are never treated as duplicates, even if their atom counts are equal.
 4. A molecule that's entered twice, in one file or in two, is always reported as a duplicate, against its first entry.
 5. A card lists exactly the balls and sticks that its model needs.
-6. A mistake in an entry is reported, and never turned into some other molecule. The owner accepts two exceptions: a typo that leaves a valid entry which fits any kit that was given, and a forgotten bond that `fill` hides.
+6. A mistake in an entry is reported, and never turned into some other molecule. The owner accepts two exceptions: a typo, a formula or a SMILES string that leaves a valid entry which fits any kit that was given, and a forgotten bond that `fill` hides.
 7. Catalogs keep codes, so a new release has to give each molecule the same code as before.
 8. With a kit, cards are printed only if every atom fits, and an atom that fits is never reported.
 9. A filled entry gets the same code as that molecule typed in full.
@@ -18,6 +18,7 @@
 12. A code that's broken across two neighboring lines, anywhere but inside a symbol, is never read as some other molecule.
 13. A kit that's named is either used or refused, and never ignored.
 14. Byte order marks at the start of a line never change a run's answer.
+15. An entry never runs on from one file into the next.
 
 ## Other rules
 - A symbol is a capital and any small letters. It needn't be a real element's, so R and X work.
@@ -28,7 +29,7 @@
 - If the first part of a wrapped code isn't a code by itself, as with `code C1CC` and then `#CC1`, that's the mistake that's reported, at the `code` line.
 - An entry may have several `atoms` and `bonds` lines, in any order. Its atoms are numbered straight through.
 - A bond that's given twice is a mistake, and not a double bond.
-- The command stops at the first mistake that isn't a misfit. One that's about a whole molecule is reported at its `molecule` line, and a wrong `fill` line at its own.
+- The command stops at the first mistake that it finds, other than a misfit. One that's about a whole molecule is reported at its `molecule` line, and a wrong `fill` line at its own.
 - Names play no part in finding duplicates, and may repeat. Each duplicate is reported against the first entry of its molecule.
 - On a card, a duplicate or a misfit, a tab or another control character in a molecule's name is printed as U+FFFD. In a file's name it's printed that way before every line number, and so is a byte that isn't UTF-8. The message for a file that can't be read escapes them instead.
 - Any two file arguments are enough for lines to be given with their file's name, even if they're the same file or one is empty. The kit doesn't count, and its mistakes never give its name before the line.

@@ -51,9 +51,12 @@ Byte order marks at the very start of any line are skipped, in entries and in ki
 |-|-|
 | 0 | There are no duplicates. |
 | 1 | There are duplicates. |
-| 2 | The command line has a mistake, the input or the kit has one or can't be read, or an atom doesn't fit the kit. No card is printed. |
+| 2 | There's a mistake in the command line, the input or the kit, a file can't be read, an atom doesn't fit the kit, or the .foreign folder that has to be kept beside the program is missing. No card is printed. |
 | 3 | The output couldn't be written. |
 | 4 | The old reader didn't recover a molecule from its new code, which is a bug. No card is printed. |
+| 101 | The old reader's process was killed. No card is printed. If it's killed while it's idle, a new one is started and the run goes on. |
+
+The "first" mistake, which is the one that's reported, is the first that's found, and not always the earliest. An entry is only checked as a whole once it has ended, so a bad line in it is reported ahead of an atom that's bonded to itself on an earlier line. A `molecule` line that isn't readable text, because it isn't UTF-8 or has a stray line break in it, doesn't end the entry before it.
 
 ## Several files
 Files are read in the order given, and make one report. Each may be empty, and one that's named twice is read twice. With two or more, lines are counted from 1 in each, and come after the file's name as it was typed.
@@ -77,7 +80,7 @@ That prints:
     2 molecules, 1 duplicate
       ice (lesson.txt line 2) is the same as water (catalog.txt line 1)
 
-Messages name the file too, as in `molcode: lesson.txt line 9: fill is given twice`. Only the first mistake in the files' order is reported, and a file that can't be read counts as one. An entry ends with its file, so a stray line at the top of the next is a mistake, and never part of that entry.
+Messages name the file too, as in `molcode: lesson.txt line 9: fill is given twice`. Only the first mistake in the files' order is reported, and a file that can't be read counts as one. An entry never runs on from one file into the next, so a stray line at the top of the next is a mistake, and never part of that entry.
 
 ## With a kit
 `out/molcode --kit KIT [FILE...]` first reads KIT, which describes one box:
@@ -137,6 +140,7 @@ That prints:
 - There's one kind of stick. A double bond needs two, and a triple bond three.
 - Loose pieces are refused, even with `fill`. So a salt can't be entered as separate ions.
 - A slow molecule is never given up on, and holds up the whole run. An atom that's bonded to every atom of nine rings, of 3 to 11 carbons, has 64 atoms and takes over two minutes. A chain with a norbornyl and a dicyclopropylmethyl group on each of 12 carbons takes 10 seconds, which doubles with each further carbon.
+- A formula or a SMILES string isn't a code, but can pass as one for another molecule. Without a kit, `code CH3CH3` gets a card for 2 C and 2 H. With a kit and `fill`, `code HCN` gets methylamine's, and `code C[Se]C` gets that of `CCSe`.
 - A typo that leaves a valid entry, and still fits any kit that's given, can't be noticed. `fill` can hide a forgotten bond: a ring that has lost one becomes a chain with two more hydrogens.
 
 ## The notation

@@ -990,3 +990,28 @@ test "byte order marks at the starts of lines never change an answer" (seed: u32
     }
   })
 }
+
+test "a formula or a SMILES string can pass as another molecule's code" with scenarios {
+  with_tool(() => {
+    expect run_command("", input: "molecule x\ncode CH3CH3").stdout.contains("  balls   2 C, 2 H\n")
+
+    write_file("kit.txt", student_box + "ball Se count 1 takes 2\n")
+    for (typed, read_as) in [("HCN", "CN"), ("C[Se]C", "CCSe")] {
+      input = "molecule x\nfill\ncode {read_as}\nmolecule y\nfill\ncode {typed}\n"
+      stdout = run_command("--kit kit.txt", input: input).stdout
+      expect stdout.contains("  y (line 4) is the same as x (line 1)\n")
+    }
+  })
+}
+
+test "an entry is only checked as a whole once it has ended" with scenarios {
+  entry = "molecule a\natoms C C\nbonds 1-1\n"
+  (next_line, message) = each(
+    (concat(["bonds x"]), "line 4: x isn't a bond such as 1-2, 1=2 or 1#2"),
+    (concat(["molecule ", [0xe9]]), "line 4: the line isn't UTF-8"),
+    (concat(["molecule b\rc"]), "line 4: the line has a line break that isn't LF or CR LF"),
+    (concat(["molecule b\nbonds x"]), "line 1: a: atom 1 is bonded to itself"),
+  )
+
+  expect run_on([("a.txt", concat([entry, next_line, "\n"]))], "a.txt") == refusal_with(message)
+}

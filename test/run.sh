@@ -25,5 +25,10 @@ expect_text out 'code    HOH'
 expect_exit 2 "$PROGRAM" missing
 expect_text err 'no such file or folder'
 
+cp "$PROGRAM" alone
+expect_exit 2 ./alone in
+expect_text err 'alone.foreign'
+[ ! -s out ] || { echo "cards were printed without the .foreign folder: $(cat out)"; exit 1; }
+
 expect_exit 0 "$PROGRAM" --help
 expect_text out usage
