@@ -1,13 +1,10 @@
 // These tests run the real main, and the real Python, on a simulated machine.
 import random
 import server/scenarios { CommandResult, run_command, start_command, write_file }
-import ./canonical
-import ./molecule { Molecule }
 import ./old_module { OldModule, Reading }
-import ./plain_reader { PlainEntry, PlainKit, Refused, plain_entries, plain_kit, plain_sticks }
-import ./samples {
-  bonds_of, entry_text, random_molecule, shuffled, slips_at, student_box, with_marks,
-}
+import ./plain_reader { plain_kit }
+import ./plain_report { Lesson, MistakeAt, PlacedEntry, plain_report, plain_run }
+import ./samples { entry_text, random_molecule, shuffled, slips_at, student_box, with_marks }
 
 const water = "molecule water\natoms O H H\nbonds 1-2 1-3\n"
 
@@ -116,58 +113,19 @@ test "output that's lost is reported" with scenarios {
   })
 }
 
-fn counted(count: Int, noun: Str) -> Text {
-  if count == 1 { "1 {noun}" } else { "{count} {noun}s" }
-}
-
-fn plain_balls(models: [Molecule], symbol: Str) -> Int {
-  models.sum(model => model.atoms.count(atom => atom == symbol))
-}
-
-// The lines about balls and sticks, with those counted again from the atoms and bonds.
-fn plain_parts(models: [Molecule]) -> Text {
-  var balls = List<Text>(), bonds = List<Text>(), sticks = 0
-  for symbol in ["C", "H", "Cl"] {
-    count = plain_balls(models, symbol)
-    if count > 0 { balls.push("{count} {symbol}") }
-  }
-
-  for name, each_needs in Map.of_pairs([("single", 1), ("double", 2), ("triple", 3)]) {
-    count = models.sum(model => bonds_of(model).count(bond => bond.kind.name == name))
-    sticks += count * each_needs
-    if count > 0 { bonds.push(counted(count, "{name} bond")) }
-  }
-
-  uses_of_sticks = if sticks == 0 { "" } else { ", for {bonds.join(" and ")}" }
-  "  balls   {balls.join(", ")}\n  sticks  {sticks}{uses_of_sticks}\n"
-}
-
-fn plain_card(molecule: Molecule) -> Text {
-  "  code    {canonical.spell(molecule).code}\n{plain_parts([molecule])}"
-}
-
 test "any catalog's report is just what a plain count gives" (seed: u32) with scenarios {
   var rng = random.new(Int(seed))
-  var input = "", cards = "", repeats = List<Text>(), first_titles = Map<Text, Text>()
-  size = rng.between(1, 8)
-  for at in 0..size {
+  var input = "", entries = List<PlacedEntry>()
+  for at in 0..rng.between(1, 8) {
     // There are few molecules and names to choose from, so both repeat.
     molecule = shuffled(random_molecule(Int(seed) + rng.below(6), 12), at)
     name = "lesson {rng.below(3)}"
-    title = "{name} (line {3 * at + 1})"
     input.add(entry_text(name, molecule))
-    cards.add("{title}\n{plain_card(molecule)}\n")
-
-    first = first_titles.get_or_insert(canonical.spell(molecule).code, title)
-    if first != title { repeats.push("  {title} is the same as {first}\n") }
+    entries.push(PlacedEntry { name, place: "line {3 * at + 1}", molecule })
   }
 
-  summary = "{counted(size, "molecule")}, {counted(repeats.size, "duplicate")}\n"
   with_tool(() => {
-    expect run_command("", input: input) == CommandResult {
-      exit_code: if repeats.is_empty() { 0 } else { 1 },
-      stdout: "{cards}{summary}{repeats.join("")}",
-    }
+    expect run_command("", input: input) == plain_report(entries)
   })
 }
 
@@ -449,82 +407,6 @@ test "each atom is filled to the least number that its ball takes" with scenario
 
 test "with no entries, there are no totals" with scenarios {
   expect_cards("", "0 molecules, 0 duplicates\n")
-}
-
-// What that many boxes lack. The kit's balls have to be in the order of a card's.
-fn plain_shortage(models: [Molecule], kit: PlainKit, boxes: Int) -> Text {
-  var lacking = List<Text>(), sticks = 0
-  for ball in kit.balls {
-    short = plain_balls(models, ball.symbol) - boxes * ball.count
-    if short > 0 { lacking.push("{short} {ball.symbol}") }
-  }
-
-  for model in models { sticks += bonds_of(model).sum(bond => Int(bond.kind) + 1) }
-  if sticks > boxes * kit.sticks { lacking.push(counted(sticks - boxes * kit.sticks, "stick")) }
-  lacking.join(", ")
-}
-
-// Opens boxes until nothing is lacking.
-fn plain_boxes(models: [Molecule], kit: PlainKit) -> Text {
-  var boxes = 0
-  while plain_shortage(models, kit, boxes) != "" { boxes += 1 }
-  reason = if boxes == 1 { "" } else { ", as one is short of {plain_shortage(models, kit, 1)}" }
-  "  boxes   {boxes}{reason}\n"
-}
-
-fn plain_misfit(molecule: Molecule, atom: Size, kit: PlainKit) -> Text? {
-  (symbol, sticks) = (molecule.atoms[atom], plain_sticks(molecule, atom))
-  ball = kit.balls.first_where(each => each.symbol == symbol) else return "isn't in the kit"
-  if ball.takes.has(sticks) { return none }
-  "has {counted(sticks, "stick")}, but takes {ball.takes.map(each => "{each}").join(" or ")}"
-}
-
-// A file's contents are none if it's missing.
-data Lesson { name: Text, contents: Text? }
-
-// For a mistake in an entry, this gives only the start of the message, as far as its place.
-fn plain_run(lessons: [Lesson], kit: PlainKit) -> CommandResult {
-  var entered = List<(Text, PlainEntry)>()
-  for lesson in lessons {
-    input = lesson.contents else return refusal_with("\"{lesson.name}\": no such file or folder")
-    lead = if lessons.size == 1 { "line" } else { "{lesson.name} line" }
-    found = plain_entries(input, kit) catch Refused(refused) {
-      return CommandResult { exit_code: 2, stderr: "molcode: {lead} {refused.line_number}: " }
-    }
-
-    for entry in found { entered.push(("{lead} {entry.line_number}", entry)) }
-  }
-
-  var stderr = ""
-  for (place, entry) in entered {
-    for atom, symbol in entry.molecule.atoms {
-      problem = plain_misfit(entry.molecule, atom, kit) else continue
-      stderr.add("molcode: {place}: {entry.name}: atom {atom + 1} ({symbol}) {problem}\n")
-    }
-  }
-
-  if stderr != "" { return CommandResult { exit_code: 2, stderr } }
-
-  var stdout = "", repeats = List<Text>(), models = List<Molecule>(), firsts = Map<Text, Text>()
-  for (place, entry) in entered {
-    title = "{entry.name} ({place})"
-    stdout.add("{title}\n{plain_card(entry.molecule)}{plain_boxes([entry.molecule], kit)}\n")
-    code = canonical.spell(entry.molecule).code
-    if firsts.get(code) is some(first) {
-      repeats.push("  {title} is the same as {first}\n")
-    } else {
-      firsts[code] = title
-      models.push(entry.molecule)
-    }
-  }
-
-  stdout.add("{counted(entered.size, "molecule")}, {counted(repeats.size, "duplicate")}\n")
-  stdout.add(repeats.join(""))
-  if not entered.is_empty() {
-    stdout.add("\nall models at once\n{plain_parts(models)}{plain_boxes(models, kit)}")
-  }
-
-  CommandResult { exit_code: if repeats.is_empty() { 0 } else { 1 }, stdout }
 }
 
 test "with any kit, a run gives just what a plain count does" (seed: u32) with scenarios {
@@ -820,13 +702,13 @@ test "on any files, a run gives just what a plain count does" (seed: u32) with s
       if rng.chance(0.2) { choices.push(Lesson { name: "missing.txt", contents: none }) }
       lessons = List.filled_by(rng.between(1, 4), _ => choices[rng.below(choices.size)])
       found = run_command("--kit kit.txt {lessons.map(lesson => lesson.name).join(" ")}")
-      expected = plain_run(lessons, plain_kit(plain_box))
-      if expected.stderr.ends_with(": ") {
+      expected = plain_run(lessons, plain_kit(plain_box)) catch MistakeAt(mistake) {
         expect found.exit_code == 2 and found.stdout == "" and found.stderr.lines().size == 1
-        expect found.stderr.starts_with(expected.stderr)
-      } else {
-        expect found == expected
+        expect found.stderr.starts_with("molcode: {mistake.place}: ")
+        continue
       }
+
+      expect found == expected
     }
   })
 }
