@@ -8,9 +8,25 @@ import ./samples { entry_text, random_molecule, shuffled, slips_at, student_box,
 
 const water = "molecule water\natoms O H H\nbonds 1-2 1-3\n"
 
-fn with_tool(scene: fn()) {
-  files: [(Str, [u8])] = [("water.txt", water), ("kit.txt", student_box)]
-  scenarios.run(main, autostart: false, files: files, scene)
+const water_card = "  code    HOH\n  balls   2 H, 1 O\n  sticks  2, for 2 single bonds\n"
+
+const ethanol_card =
+  "  code    HOC[H][H]C[H][H]H\n  balls   2 C, 6 H, 1 O\n  sticks  8, for 8 single bonds\n"
+
+// Runs the command once, on a new machine. `files` are added to its usual ones, or replace them.
+fn run_tool(arguments: Str, input: [u8] = [], files: [(Str, [u8])] = []) -> CommandResult {
+  usual_files: [(Str, [u8])] = [("water.txt", water), ("kit.txt", student_box)]
+  var outcome = CommandResult {}
+  scenarios.run(main, autostart: false, files: usual_files, () => {
+    for (name, contents) in files { write_file(name, contents) }
+    outcome = run_command(arguments, input)
+  })
+
+  outcome
+}
+
+fn refusal(message: Str) -> CommandResult {
+  CommandResult { exit_code: 2, stderr: "molcode: {message}\n" }
 }
 
 test "each molecule gets a card" with scenarios {
@@ -30,9 +46,7 @@ test "each molecule gets a card" with scenarios {
 
     """
 
-  with_tool(() => {
-    expect run_command("", input: input) == CommandResult { stdout }
-  })
+  expect run_tool("", input) == CommandResult { stdout }
 }
 
 test "duplicates are listed, and the exit code is 1" with scenarios {
@@ -44,69 +58,51 @@ test "duplicates are listed, and the exit code is 1" with scenarios {
 
     """
 
-  with_tool(() => {
-    result = run_command("", input: "molecule helium\natoms He\n" + water + ice + water)
-    expect result.exit_code == 1 and result.stderr == "" and result.stdout.ends_with(summary)
-  })
+  result = run_tool("", "molecule helium\natoms He\n" + water + ice + water)
+  expect result.exit_code == 1 and result.stderr == "" and result.stdout.ends_with(summary)
 }
 
 test "an old code is respelled, and matched with a new entry" with scenarios {
-  with_tool(() => {
-    result = run_command("", input: "molecule old\ncode O[H]H\n" + water)
-    expect result.stdout.starts_with("old (line 1)\n  code    HOH\n")
-    expect result.stdout.ends_with("  water (line 3) is the same as old (line 1)\n")
-  })
+  result = run_tool("", "molecule old\ncode O[H]H\n" + water)
+  expect result.stdout.starts_with("old (line 1)\n  code    HOH\n")
+  expect result.stdout.ends_with("  water (line 3) is the same as old (line 1)\n")
 }
 
 test "an empty catalog has no duplicates" with scenarios {
-  with_tool(() => {
-    expect run_command("", input: "") == CommandResult { stdout: "0 molecules, 0 duplicates\n" }
-  })
+  expect run_tool("", "") == CommandResult { stdout: "0 molecules, 0 duplicates\n" }
 }
 
 test "balls are listed in one order, and a lone atom needs no sticks" with scenarios {
   input = "molecule x\natoms Cl H Br C F\nbonds 4-1 4-2 4-3 4-5\nmolecule helium\natoms He"
-  with_tool(() => {
-    stdout = run_command("", input: input).stdout
-    expect stdout.contains("  balls   1 C, 1 H, 1 Br, 1 Cl, 1 F\n")
-    expect stdout.ends_with("  balls   1 He\n  sticks  0\n\n2 molecules, 0 duplicates\n")
-  })
+  stdout = run_tool("", input).stdout
+  expect stdout.contains("  balls   1 C, 1 H, 1 Br, 1 Cl, 1 F\n")
+  expect stdout.ends_with("  balls   1 He\n  sticks  0\n\n2 molecules, 0 duplicates\n")
 }
 
 test "a file is read like standard input" with scenarios {
-  with_tool(() => {
-    expect run_command("water.txt") == run_command("", input: water)
-    expect run_command("x")
-      == CommandResult { exit_code: 2, stderr: "molcode: \"x\": no such file or folder\n" }
-  })
+  expect run_tool("water.txt") == run_tool("", water)
+  expect run_tool("x") == refusal("\"x\": no such file or folder")
 }
 
 test "after a mistake, no card is printed" with scenarios {
-  stderr = "molcode: line 4: salt: no bonds lead from atom 1 to atom 2\n"
-  with_tool(() => {
-    expect run_command("", input: water + "molecule salt\natoms Na Cl")
-      == CommandResult { exit_code: 2, stderr }
-  })
+  expect run_tool("", water + "molecule salt\natoms Na Cl")
+    == refusal("line 4: salt: no bonds lead from atom 1 to atom 2")
 }
 
 test "a code that the old reader misreads isn't printed" with scenarios {
   stderr =
     "molcode: line 1: the old reader misread the new code HOH: it found other atoms or bonds\n"
-  with_tool(() => {
-    OldModule.read.answer_next(Reading { atoms: ["O"], bonds: [] })
-    expect run_command("water.txt") == CommandResult { exit_code: 4, stderr }
-  })
+  OldModule.read.answer_next(Reading { atoms: ["O"], bonds: [] })
+  expect run_tool("water.txt") == CommandResult { exit_code: 4, stderr }
 }
 
 test "a name can't send escapes to the terminal" with scenarios {
-  with_tool(() => {
-    result = run_command("", input: "molecule a\u{1b}[2J\natoms He")
-    expect result.stdout.starts_with("a\u{fffd}[2J (line 1)\n")
-  })
+  result = run_tool("", "molecule a\u{1b}[2J\natoms He")
+  expect result.stdout.starts_with("a\u{fffd}[2J (line 1)\n")
 }
 
 test "output that's lost is reported" with scenarios {
-  with_tool(() => {
+  scenarios.run(main, autostart: false, files: [("water.txt", water)], () => {
     process = start_command("water.txt")
     process.close_output()
     expect process.wait_for_exit(1m) == 3
@@ -124,39 +120,25 @@ test "any catalog's report is just what a plain count gives" (seed: u32) with sc
     entries.push(PlacedEntry { name, place: "line {3 * at + 1}", molecule })
   }
 
-  with_tool(() => {
-    expect run_command("", input: input) == plain_report(entries)
-  })
+  expect run_tool("", input) == plain_report(entries)
 }
 
 test "a kit's mistake is reported before the entries are looked at" with scenarios {
-  (kit_text, stderr) = each(
+  (kit_text, message) = each(
     (
       "ball H count 4 takes 1\nball O count 1 takes 2\nball H count 2 takes 1\nsticks 4\n",
-      "molcode: kit line 3: ball H is given twice\n",
+      "kit line 3: ball H is given twice",
     ),
-    ("ball H count 4 takes 1\n", "molcode: kit: it has no sticks line\n"),
+    ("ball H count 4 takes 1\n", "kit: it has no sticks line"),
   )
 
-  with_tool(() => {
-    write_file("kit.txt", kit_text)
-    refusal = CommandResult { exit_code: 2, stderr }
-    expect run_command("--kit kit.txt", input: "molecule water\ncode HOH\n") == refusal
-    expect run_command("--kit kit.txt missing.txt") == refusal
-  })
+  files: [(Str, [u8])] = [("kit.txt", kit_text)]
+  expect run_tool("--kit kit.txt", "molecule water\ncode HOH\n", files) == refusal(message)
+  expect run_tool("--kit kit.txt missing.txt", files: files) == refusal(message)
 }
 
 test "a kit that can't be read is reported" with scenarios {
-  with_tool(() => {
-    expect run_command("--kit x water.txt")
-      == CommandResult { exit_code: 2, stderr: "molcode: kit: \"x\": no such file or folder\n" }
-  })
-}
-
-fn expect_refusal(input: Str, stderr: Str) {
-  with_tool(() => {
-    expect run_command("--kit kit.txt", input: input) == CommandResult { exit_code: 2, stderr }
-  })
+  expect run_tool("--kit x water.txt") == refusal("kit: \"x\": no such file or folder")
 }
 
 test "every misfit is reported, and no card is printed" with scenarios {
@@ -188,46 +170,38 @@ test "every misfit is reported, and no card is printed" with scenarios {
 
     """
 
-  expect_refusal(input, stderr)
+  expect run_tool("--kit kit.txt", input) == CommandResult { exit_code: 2, stderr }
 }
 
 test "any other mistake is reported alone, even after a misfit" with scenarios {
-  expect_refusal(
-    "molecule water\natoms H H O\nbonds 1-2 2-3\nmolecule ethane\natoms C C\nfill\n",
-    "molcode: line 4: ethane: no bonds lead from atom 1 to atom 2\n",
-  )
+  input = "molecule water\natoms H H O\nbonds 1-2 2-3\nmolecule ethane\natoms C C\nfill\n"
+  expect run_tool("--kit kit.txt", input)
+    == refusal("line 4: ethane: no bonds lead from atom 1 to atom 2")
 }
 
 test "a misfit's line is whole, with no commas in its numbers and no escapes" with scenarios {
   name = "x".repeat(2000)
-  expect_refusal(
-    "{"\n".repeat(1000)}molecule {name}\u{1b}[2J\ncode H{"O".repeat(999)}C{"[H]".repeat(1000)}",
-    "molcode: line 1001: {name}\u{fffd}[2J: atom 1001 (C) has 1001 sticks, but takes 4\n",
-  )
+  input =
+    "{"\n".repeat(1000)}molecule {name}\u{1b}[2J\ncode H{"O".repeat(999)}C{"[H]".repeat(1000)}"
+  expect run_tool("--kit kit.txt", input)
+    == refusal("line 1001: {name}\u{fffd}[2J: atom 1001 (C) has 1001 sticks, but takes 4")
 }
 
 test "without a kit, fill is a mistake" with scenarios {
-  stderr = "molcode: line 3: fill needs a kit whose H takes 1\n"
-  with_tool(() => {
-    expect run_command("", input: "molecule methane\natoms C\nfill\n")
-      == CommandResult { exit_code: 2, stderr }
-  })
+  expect run_tool("", "molecule methane\natoms C\nfill\n")
+    == refusal("line 3: fill needs a kit whose H takes 1")
 }
 
 test "a filled entry is a duplicate of the molecule typed in full" with scenarios {
-  with_tool(() => {
-    result = run_command("--kit kit.txt", input: water + "molecule ice\natoms O\nfill\n")
-    expect result.exit_code == 1
-    expect result.stdout.contains("ice (line 4)\n  code    HOH\n  balls   2 H, 1 O\n")
-    expect result.stdout.contains("  ice (line 4) is the same as water (line 1)\n")
-  })
+  result = run_tool("--kit kit.txt", water + "molecule ice\natoms O\nfill\n")
+  expect result.exit_code == 1
+  expect result.stdout.contains("ice (line 4)\n  code    HOH\n  balls   2 H, 1 O\n")
+  expect result.stdout.contains("  ice (line 4) is the same as water (line 1)\n")
 }
 
 test "with a kit, a card ends with its boxes" with scenarios {
-  with_tool(() => {
-    result = run_command("--kit kit.txt", input: "molecule chloroform\ncode ClC[Cl]Cl\nfill\n")
-    expect result.stdout.contains("bonds\n  boxes   2, as one is short of 1 Cl\n\n1 molecule,")
-  })
+  result = run_tool("--kit kit.txt", "molecule chloroform\ncode ClC[Cl]Cl\nfill\n")
+  expect result.stdout.contains("bonds\n  boxes   2, as one is short of 1 Cl\n\n1 molecule,")
 }
 
 test "all models at once has each different molecule once" with scenarios {
@@ -276,16 +250,8 @@ test "all models at once has each different molecule once" with scenarios {
 
     """
 
-  with_tool(() => {
-    write_file("lesson.txt", lesson)
-    expect run_command("--kit kit.txt lesson.txt") == CommandResult { exit_code: 1, stdout }
-  })
-}
-
-fn expect_cards(input: Str, stdout: Str) {
-  with_tool(() => {
-    expect run_command("--kit kit.txt", input: input) == CommandResult { stdout }
-  })
+  expect run_tool("--kit kit.txt lesson.txt", files: [("lesson.txt", lesson)])
+    == CommandResult { exit_code: 1, stdout }
 }
 
 test "the models share their boxes' parts" with scenarios {
@@ -339,7 +305,7 @@ test "the models share their boxes' parts" with scenarios {
 
     """
 
-  expect_cards(input, stdout)
+  expect run_tool("--kit kit.txt", input) == CommandResult { stdout }
 }
 
 test "each atom is filled to the least number that its ball takes" with scenarios {
@@ -402,48 +368,31 @@ test "each atom is filled to the least number that its ball takes" with scenario
 
     """
 
-  expect_cards(input, stdout)
+  expect run_tool("--kit kit.txt", input) == CommandResult { stdout }
 }
 
 test "with no entries, there are no totals" with scenarios {
-  expect_cards("", "0 molecules, 0 duplicates\n")
+  expect run_tool("--kit kit.txt") == CommandResult { stdout: "0 molecules, 0 duplicates\n" }
 }
 
 test "with any kit, a run gives just what a plain count does" (seed: u32) with scenarios {
   var rng = random.new(Int(seed))
-  with_tool(() => {
-    for _ in 0..5 {
-      var input = "", kit_text = "sticks {rng.between(1, 40)}\n"
-      for at in 0..rng.between(1, 5) {
-        input.add(entry_text("m", shuffled(random_molecule(Int(seed) + rng.below(4), 6), at)))
-        if rng.chance(0.8) { input.add("fill\n") }
-      }
-
-      for symbol in ["C", "H", "Cl"] {
-        if symbol != "H" and rng.chance(0.05) { continue }
-        takes = List.filled_by(rng.below(16), _ => "{rng.below(13)}").join(" ")
-        kit_text.add("ball {symbol} count {rng.between(1, 12)} takes {takes} 1\n")
-      }
-
-      write_file("kit.txt", kit_text)
-      expect run_command("--kit kit.txt", input: input)
-        == plain_run([Lesson { name: "", contents: input }], plain_kit(kit_text))
+  for _ in 0..5 {
+    var input = "", kit_text = "sticks {rng.between(1, 40)}\n"
+    for at in 0..rng.between(1, 5) {
+      input.add(entry_text("m", shuffled(random_molecule(Int(seed) + rng.below(4), 6), at)))
+      if rng.chance(0.8) { input.add("fill\n") }
     }
-  })
-}
 
-fn run_on(files: [(Str, [u8])], arguments: Str) -> CommandResult {
-  var outcome = CommandResult {}
-  with_tool(() => {
-    for (name, contents) in files { write_file(name, contents) }
-    outcome = run_command(arguments)
-  })
+    for symbol in ["C", "H", "Cl"] {
+      if symbol != "H" and rng.chance(0.05) { continue }
+      takes = List.filled_by(rng.below(16), _ => "{rng.below(13)}").join(" ")
+      kit_text.add("ball {symbol} count {rng.between(1, 12)} takes {takes} 1\n")
+    }
 
-  outcome
-}
-
-fn refusal_with(message: Str) -> CommandResult {
-  CommandResult { exit_code: 2, stderr: "molcode: {message}\n" }
+    expect run_tool("--kit kit.txt", input, [("kit.txt", kit_text)])
+      == plain_run([Lesson { name: "", contents: input }], plain_kit(kit_text))
+  }
 }
 
 const catalog = """
@@ -456,14 +405,9 @@ const catalog = """
 
   """
 
-const water_card = "  code    HOH\n  balls   2 H, 1 O\n  sticks  2, for 2 single bonds\n"
-
-const ethanol_card =
-  "  code    HOC[H][H]C[H][H]H\n  balls   2 C, 6 H, 1 O\n  sticks  8, for 8 single bonds\n"
-
 test "with one file, no name is printed" with scenarios {
   stdout = "ethanol (line 1)\n{ethanol_card}\nwater (line 5)\n{water_card}\n"
-  expect run_on([("catalog.txt", catalog)], "catalog.txt")
+  expect run_tool("catalog.txt", files: [("catalog.txt", catalog)])
     == CommandResult { stdout: "{stdout}2 molecules, 0 duplicates\n" }
 }
 
@@ -486,8 +430,8 @@ test "with two files, each line is given with its file's name" with scenarios {
 
     """
 
-  expect run_on([("catalog.txt", catalog), ("week/2.txt", lesson)], "catalog.txt week/2.txt")
-    == CommandResult { exit_code: 1, stdout }
+  files: [(Str, [u8])] = [("catalog.txt", catalog), ("week/2.txt", lesson)]
+  expect run_tool("catalog.txt week/2.txt", files: files) == CommandResult { exit_code: 1, stdout }
 }
 
 test "files are read in the order given, and share their totals" with scenarios {
@@ -527,7 +471,7 @@ test "files are read in the order given, and share their totals" with scenarios 
 
     """
 
-  expect run_on(files, "--kit kit.txt week/2.txt catalog.txt week/3.txt")
+  expect run_tool("--kit kit.txt week/2.txt catalog.txt week/3.txt", files: files)
     == CommandResult { exit_code: 1, stdout }
 }
 
@@ -550,7 +494,7 @@ test "each file may have a byte order mark, or be empty" with scenarios {
 
     """
 
-  expect run_on(files, "a.txt empty.txt b.txt") == CommandResult { stdout }
+  expect run_tool("a.txt empty.txt b.txt", files: files) == CommandResult { stdout }
 }
 
 test "a file that's named twice is read twice, and named as it was typed" with scenarios {
@@ -567,7 +511,7 @@ test "a file that's named twice is read twice, and named as it was typed" with s
 
     """
 
-  expect run_on([("a.txt", "molecule water\ncode HOH\n")], "./a.txt a.txt a.txt")
+  expect run_tool("./a.txt a.txt a.txt", files: [("a.txt", "molecule water\ncode HOH\n")])
     == CommandResult { exit_code: 1, stdout }
 }
 
@@ -584,7 +528,8 @@ test "misfits are listed by file, then entry, then atom" with scenarios {
 
     """
 
-  expect run_on(files, "--kit kit.txt b.txt a.txt") == CommandResult { exit_code: 2, stderr }
+  expect run_tool("--kit kit.txt b.txt a.txt", files: files)
+    == CommandResult { exit_code: 2, stderr }
 }
 
 test "only the first mistake is reported, and an unreadable file counts as one" with scenarios {
@@ -602,12 +547,12 @@ test "only the first mistake is reported, and an unreadable file counts as one" 
     ("b.txt salt.txt", "b.txt line 4: fill is given twice"),
   )
 
-  expect run_on(files, "--kit kit.txt {names}") == refusal_with(message)
+  expect run_tool("--kit kit.txt {names}", files: files) == refusal(message)
 }
 
 test "the kit is read before any of the files" with scenarios {
-  expect run_on([("bad.txt", "sticks 0")], "missing.txt water.txt --kit bad.txt")
-    == refusal_with("kit line 1: expected 1 to 9999 sticks")
+  expect run_tool("missing.txt water.txt --kit bad.txt", files: [("bad.txt", "sticks 0")])
+    == refusal("kit line 1: expected 1 to 9999 sticks")
 }
 
 test "a stray line at the top of a file can't change the molecule before it" with scenarios {
@@ -616,24 +561,25 @@ test "a stray line at the top of a file can't change the molecule before it" wit
     ("a.txt", "molecule chain\natoms C C C\nbonds 1-2 2-3\n"),
     ("b.txt", "# Week 2\n{stray}\n"),
   ]
-  expect run_on(files, "--kit kit.txt a.txt b.txt")
-    == refusal_with("b.txt line 2: expected molecule and a name, but found {keyword}")
+  expect run_tool("--kit kit.txt a.txt b.txt", files: files)
+    == refusal("b.txt line 2: expected molecule and a name, but found {keyword}")
 }
 
 test "an entry that's cut off isn't finished by the next file" with scenarios {
-  expect run_on([("a.txt", "molecule water\n"), ("b.txt", "code O=O\n")], "a.txt b.txt")
-    == refusal_with("a.txt line 1: water: it has no atoms")
+  expect run_tool("a.txt b.txt", files: [("a.txt", "molecule water\n"), ("b.txt", "code O=O\n")])
+    == refusal("a.txt line 1: water: it has no atoms")
 }
 
 test "a last line with no line break can't hide the next file's first" with scenarios {
-  result = run_on([("a.txt", "molecule ice\ncode HOH{each("", "\n# The end")}")], "a.txt water.txt")
+  ice = "molecule ice\ncode HOH{each("", "\n# The end")}"
+  result = run_tool("a.txt water.txt", files: [("a.txt", ice)])
   expect result.stdout.ends_with("  water (water.txt line 1) is the same as ice (a.txt line 1)\n")
 }
 
 test "a code that's misread is reported with its file" with scenarios {
   reason = "the old reader misread the new code HOH: it found other atoms or bonds"
   OldModule.read.answer_next(Reading { atoms: ["O"], bonds: [] })
-  expect run_on([("empty.txt", "")], "empty.txt water.txt")
+  expect run_tool("empty.txt water.txt", files: [("empty.txt", "")])
     == CommandResult { exit_code: 4, stderr: "molcode: water.txt line 1: {reason}\n" }
 }
 
@@ -644,19 +590,14 @@ test "a file's name is printed as it was typed, apart from control characters" w
     ("long/".repeat(300) + "a.txt", "long/".repeat(300) + "a.txt"),
   )
 
-  with_tool(() => {
-    arguments = "--kit kit.txt water.txt '{name}'"
-    write_file(name, water)
-    stdout = run_command(arguments).stdout
-    expect stdout.contains("\nwater ({shown} line 1)\n")
-    expect stdout.contains("\n  water ({shown} line 1) is the same as water (water.txt line 1)\n")
-
-    write_file(name, "molecule x\ncode X")
-    expect run_command(arguments) == refusal_with("{shown} line 1: x: atom 1 (X) isn't in the kit")
-
-    write_file(name, "molecule")
-    expect run_command(arguments) == refusal_with("{shown} line 1: the molecule has no name")
-  })
+  arguments = "--kit kit.txt water.txt '{name}'"
+  stdout = run_tool(arguments, files: [(name, water)]).stdout
+  expect stdout.contains("\nwater ({shown} line 1)\n")
+  expect stdout.contains("\n  water ({shown} line 1) is the same as water (water.txt line 1)\n")
+  expect run_tool(arguments, files: [(name, "molecule x\ncode X")])
+    == refusal("{shown} line 1: x: atom 1 (X) isn't in the kit")
+  expect run_tool(arguments, files: [(name, "molecule")])
+    == refusal("{shown} line 1: the molecule has no name")
 }
 
 const plain_box = """
@@ -689,44 +630,40 @@ fn random_lesson(edit rng: random.Rng) -> Text {
 
 test "on any files, a run gives just what a plain count does" (seed: u32) with scenarios {
   var rng = random.new(Int(seed))
-  with_tool(() => {
-    write_file("kit.txt", plain_box)
-    for _ in 0..8 {
-      var choices = List<Lesson>()
-      for name in ["a.txt", "b.txt", "week/a.txt"] {
-        contents = random_lesson(edit rng)
-        write_file(name, contents)
-        choices.push(Lesson { name, contents })
-      }
-
-      if rng.chance(0.2) { choices.push(Lesson { name: "missing.txt", contents: none }) }
-      lessons = List.filled_by(rng.between(1, 4), _ => choices[rng.below(choices.size)])
-      found = run_command("--kit kit.txt {lessons.map(lesson => lesson.name).join(" ")}")
-      expected = plain_run(lessons, plain_kit(plain_box)) catch MistakeAt(mistake) {
-        expect found.exit_code == 2 and found.stdout == "" and found.stderr.lines().size == 1
-        expect found.stderr.starts_with("molcode: {mistake.place}: ")
-        continue
-      }
-
-      expect found == expected
+  for _ in 0..8 {
+    texts = List.filled_by(3, _ => random_lesson(edit rng))
+    var files: List<(Str, [u8])> = [("kit.txt", plain_box)], choices = List<Lesson>()
+    for at, name in ["a.txt", "b.txt", "week/a.txt"] {
+      files.push((name, texts[at]))
+      choices.push(Lesson { name, contents: texts[at] })
     }
-  })
+
+    if rng.chance(0.2) { choices.push(Lesson { name: "missing.txt", contents: none }) }
+    lessons = List.filled_by(rng.between(1, 4), _ => choices[rng.below(choices.size)])
+    names = lessons.map(lesson => lesson.name).join(" ")
+    found = run_tool("--kit kit.txt {names}", files: files)
+    expected = plain_run(lessons, plain_kit(plain_box)) catch MistakeAt(mistake) {
+      expect found.exit_code == 2 and found.stdout == "" and found.stderr.lines().size == 1
+      expect found.stderr.starts_with("molcode: {mistake.place}: ")
+      continue
+    }
+
+    expect found == expected
+  }
 }
 
 const wrapped_code =
   "this may be the rest of the code above; join the lines, or put a space after #"
 
 test "a code that's wrapped before a triple bond is refused" with scenarios {
-  expect_refusal(
-    "molecule ethane\nfill\ncode CC\nmolecule acetonitrile\nfill\ncode CC\n#N\n",
-    "molcode: line 7: {wrapped_code}\n",
-  )
+  input = "molecule ethane\nfill\ncode CC\nmolecule acetonitrile\nfill\ncode CC\n#N\n"
+  expect run_tool("--kit kit.txt", input) == refusal("line 7: {wrapped_code}")
 }
 
 test "so is one that's wrapped before a ring's triple bond, without a kit" with scenarios {
   ring = "molecule ring\r\ncode C\r\n  #1CCCCCCC1 \r\n"
-  expect run_on([("a.txt", "molecule water\ncode HOH\n"), ("b.txt", ring)], "a.txt b.txt")
-    == refusal_with("b.txt line 3: {wrapped_code}")
+  expect run_tool("a.txt b.txt", files: [("a.txt", "molecule water\ncode HOH\n"), ("b.txt", ring)])
+    == refusal("b.txt line 3: {wrapped_code}")
 }
 
 test "every other comment stays a comment" with scenarios {
@@ -770,7 +707,7 @@ test "every other comment stays a comment" with scenarios {
     """
 
   next_lesson = "#TODO\nmolecule helium\ncode He\n# N\n#N\n"
-  expect run_on([("a.txt", lesson), ("b.txt", next_lesson)], "a.txt b.txt")
+  expect run_tool("a.txt b.txt", files: [("a.txt", lesson), ("b.txt", next_lesson)])
     == CommandResult { exit_code: 1, stdout }
 }
 
@@ -791,11 +728,8 @@ test "a second kit is refused, however it's written, before anything is read" wi
     "--kit kit.txt --kit '' water.txt",
   )
 
-  with_tool(() => {
-    for (name, contents) in files { write_file(name, contents) }
-    expect run_command(arguments, input: "molecule ethane\ncode CC\nfill\n")
-      == refusal_with("--kit was given twice (see --help)")
-  })
+  expect run_tool(arguments, "molecule ethane\ncode CC\nfill\n", files)
+    == refusal("--kit was given twice (see --help)")
 }
 
 test "lessons and kits that begin with byte order marks can be joined" with scenarios {
@@ -829,17 +763,12 @@ test "lessons and kits that begin with byte order marks can be joined" with scen
 
     """
 
-  with_tool(() => {
-    write_file("kit.txt", kit_text)
-    expect run_command("--kit kit.txt", input: input) == CommandResult { stdout }
-  })
+  expect run_tool("--kit kit.txt", input, [("kit.txt", kit_text)]) == CommandResult { stdout }
 }
 
 test "byte order marks don't hide a wrapped code" with scenarios {
-  with_tool(() => {
-    expect run_command("", input: "molecule ring\n\u{feff}code C\n\u{feff}#<10>CCCCCCC<10>")
-      == refusal_with("line 3: {wrapped_code}")
-  })
+  expect run_tool("", "molecule ring\n\u{feff}code C\n\u{feff}#<10>CCCCCCC<10>")
+    == refusal("line 3: {wrapped_code}")
 }
 
 // Half of the copies have one slip.
@@ -851,39 +780,28 @@ fn maybe_damaged(file: [u8], edit rng: random.Rng) -> List<u8> {
 
 test "byte order marks at the starts of lines never change an answer" (seed: u32) with scenarios {
   var rng = random.new(Int(seed))
-  with_tool(() => {
-    for _ in 0..4 {
-      kit_text = maybe_damaged(student_box, edit rng)
-      lesson = random_lesson(edit rng) + if rng.chance(0.2) { "\ncode C\n#N" } else { "" }
-      input = maybe_damaged(lesson, edit rng)
-      arguments = [
-        "lesson.txt",
-        "--kit kit.txt lesson.txt",
-        "--kit kit.txt lesson.txt water.txt",
-      ][rng.below(3)]
+  for _ in 0..4 {
+    kit_text = maybe_damaged(student_box, edit rng)
+    lesson = random_lesson(edit rng) + if rng.chance(0.2) { "\ncode C\n#N" } else { "" }
+    input = maybe_damaged(lesson, edit rng)
+    arguments =
+      ["lesson.txt", "--kit kit.txt lesson.txt", "--kit kit.txt lesson.txt water.txt"][rng.below(3)]
 
-      write_file("kit.txt", kit_text)
-      write_file("lesson.txt", input)
-      expected = run_command(arguments)
-
-      write_file("kit.txt", with_marks(kit_text, edit rng))
-      write_file("lesson.txt", with_marks(input, edit rng))
-      expect run_command(arguments) == expected
-    }
-  })
+    (marked_kit, marked_input) = (with_marks(kit_text, edit rng), with_marks(input, edit rng))
+    expect run_tool(arguments, files: [("kit.txt", marked_kit), ("lesson.txt", marked_input)])
+      == run_tool(arguments, files: [("kit.txt", kit_text), ("lesson.txt", input)])
+  }
 }
 
 test "a formula or a SMILES string can pass as another molecule's code" with scenarios {
-  with_tool(() => {
-    expect run_command("", input: "molecule x\ncode CH3CH3").stdout.contains("  balls   2 C, 2 H\n")
+  expect run_tool("", "molecule x\ncode CH3CH3").stdout.contains("  balls   2 C, 2 H\n")
 
-    write_file("kit.txt", student_box + "ball Se count 1 takes 2\n")
-    for (typed, read_as) in [("HCN", "CN"), ("C[Se]C", "CCSe")] {
-      input = "molecule x\nfill\ncode {read_as}\nmolecule y\nfill\ncode {typed}\n"
-      stdout = run_command("--kit kit.txt", input: input).stdout
-      expect stdout.contains("  y (line 4) is the same as x (line 1)\n")
-    }
-  })
+  kit_text = student_box + "ball Se count 1 takes 2\n"
+  for (typed, read_as) in [("HCN", "CN"), ("C[Se]C", "CCSe")] {
+    input = "molecule x\nfill\ncode {read_as}\nmolecule y\nfill\ncode {typed}\n"
+    stdout = run_tool("--kit kit.txt", input, [("kit.txt", kit_text)]).stdout
+    expect stdout.contains("  y (line 4) is the same as x (line 1)\n")
+  }
 }
 
 test "an entry is only checked as a whole once it has ended" with scenarios {
@@ -895,5 +813,5 @@ test "an entry is only checked as a whole once it has ended" with scenarios {
     (concat(["molecule b\nbonds x"]), "line 1: a: atom 1 is bonded to itself"),
   )
 
-  expect run_on([("a.txt", concat([entry, next_line, "\n"]))], "a.txt") == refusal_with(message)
+  expect run_tool("a.txt", files: [("a.txt", concat([entry, next_line, "\n"]))]) == refusal(message)
 }
