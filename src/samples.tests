@@ -1,4 +1,4 @@
-// Molecules, a kit and damaged files for the tests.
+// Molecules, lessons, a kit and damaged files for the tests.
 import random
 import ./molecule { Bond, BondKind, Element, Molecule }
 
@@ -81,6 +81,27 @@ pub fn carbon_cage(size: Size, is_bonded: fn(Int, Int) -> Bool) -> Molecule {
   }
 
   Molecule(List.filled(size, Element("C")), bonds)
+}
+
+// There are few molecules, in several spellings, so they repeat. The last doesn't fit.
+const spellings: List<Text> = ["C", "CCCl", "ClCC", "C[C]Cl", "C=C", "C1CC1", "CCC", "CClC"]
+
+pub fn random_lesson(edit rng: random.Rng) -> Text {
+  var lines = List<Text>()
+  for _ in 0..rng.below(4) {
+    for _ in 0..rng.below(3) {
+      lines.push(if rng.chance(0.5) { "# a comment" } else { "" })
+    }
+
+    lines.push("molecule m{rng.below(3)}")
+    lines.push("code {spellings[rng.below(spellings.size)]}")
+    lines.push("fill")
+  }
+
+  if not lines.is_empty() and rng.chance(0.15) { _ = lines.remove(rng.below(lines.size)) }
+  if rng.chance(0.5) { lines.push("") }
+  mark = if rng.chance(0.3) { "\u{feff}" } else { "" }
+  "{mark}{lines.join(if rng.chance(0.3) { "\r\n" } else { "\n" })}"
 }
 
 // An editor may start a new line at any of Unicode's line breaks.
