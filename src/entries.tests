@@ -116,7 +116,7 @@ test "a code is refused wherever it's wrapped" (seed: Int) {
   expect_wraps_refused(OldModule.write(molecule.atoms, bonds_of(molecule)))
 }
 
-test "so is one with any symbol or ring label after a triple bond" {
+test "a wrapped code is refused whatever symbol or ring label follows its triple bond" {
   label = each("1", "2", "3", "4", "5", "6", "7", "8", "9", "<10>", "<987>")
   expect_wraps_refused("C#{label}CC{label}")
   for capital in "ABCDEFGHIJKLMNOPQRSTUVWXYZ".chars { expect_wraps_refused("C#{capital}a") }
@@ -224,7 +224,7 @@ test "after any one slip, a file is read as what it says, or refused at the righ
 
 const lesson = "molecule x\nfill\natoms S N H\nbonds 1=2 1-3\n\nmolecule y\ncode OC1CC1\nfill\n"
 
-test "so is one with fill lines" {
+test "after any one slip, a file with fill lines is read or refused rightly" {
   at = each(0..lesson.size)
   for damaged in slips_at(at, lesson) { expect_plain_reading(damaged, student_box) }
 }
@@ -250,13 +250,13 @@ const commented = """
   #N
   """
 
-test "so is one with comments after its codes" {
+test "after any one slip, a file with comments after its codes is read or refused rightly" {
   expect parse(commented).size == 5
   at = each(0..commented.size)
   for damaged in slips_at(at, commented) { expect_plain_reading(damaged) }
 }
 
-test "so is one with any byte after the # that follows a code" {
+test "with any byte after its #, the line after a code is skipped or refused rightly" {
   for byte in 0..256 {
     expect_plain_reading(concat(["molecule x\ncode C\n#", [u8(byte)]]))
   }
@@ -265,7 +265,7 @@ test "so is one with any byte after the # that follows a code" {
 type Damage = drop_line(u8) | copy_line(u8, u8) | join_lines(u8) | overwrite(u8, u8, u8)
 type Damages = List<Damage> where it.size <= 3
 
-test "so is a file whose lines are lost, repeated, joined or overwritten" (damages: Damages) {
+test "lost, repeated, joined or overwritten lines are read or refused rightly" (damages: Damages) {
   var lines = catalog.split('\n').map(line => copy line.bytes)
   for damage in damages {
     match damage {

@@ -28,7 +28,7 @@ test "a code that's wrapped before a triple bond is refused" with scenarios {
   expect run_tool("--kit kit.txt", input) == refusal("line 7: {wrapped_code}")
 }
 
-test "so is one that's wrapped before a ring's triple bond, without a kit" with scenarios {
+test "a code that's wrapped before a ring's triple bond is refused, without a kit" with scenarios {
   ring = "molecule ring\r\ncode C\r\n  #1CCCCCCC1 \r\n"
   expect run_tool("a.txt b.txt", files: [("a.txt", "molecule water\ncode HOH\n"), ("b.txt", ring)])
     == refusal("b.txt line 3: {wrapped_code}")
