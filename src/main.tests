@@ -60,6 +60,38 @@ test "duplicates are listed, and the exit code is 1" with scenarios {
   expect result.exit_code == 1 and result.stderr == "" and result.stdout.ends_with(summary)
 }
 
+test "a duplicate is found by its connections, and not by its counts" with scenarios {
+  input = """
+    molecule decalin
+    code C1CCC2CCCCC2C1
+    molecule bicyclopentyl
+    code C1CCCC1C1CCCC1
+    molecule decalin
+    atoms C C C C C C C C C C
+    bonds 7-3 7-10 10-1 1-5 5-8 8-3
+    bonds 7-2 2-9 9-4 4-6 6-3
+
+    """
+
+  parts = "  balls   10 C\n  sticks  11, for 11 single bonds\n"
+  stdout = """
+    decalin (line 1)
+      code    C1CCC2CCCCC2C1
+    {parts}
+    bicyclopentyl (line 3)
+      code    C1CCC[C1]C1CCCC1
+    {parts}
+    decalin (line 5)
+      code    C1CCC2CCCCC2C1
+    {parts}
+    3 molecules, 1 duplicate
+      decalin (line 5) is the same as decalin (line 1)
+
+    """
+
+  expect run_tool("", input) == CommandResult { exit_code: 1, stdout }
+}
+
 test "an old code is respelled, and matched with a new entry" with scenarios {
   result = run_tool("", "molecule old\ncode O[H]H\n" + water)
   expect result.stdout.starts_with("old (line 1)\n  code    HOH\n")
@@ -75,6 +107,37 @@ test "balls are listed in one order, and a lone atom needs no sticks" with scena
   stdout = run_tool("", input).stdout
   expect stdout.contains("  balls   1 C, 1 H, 1 Br, 1 Cl, 1 F\n")
   expect stdout.ends_with("  balls   1 He\n  sticks  0\n\n2 molecules, 0 duplicates\n")
+}
+
+test "a card has every kind of bond and ball, however its lines were ordered" with scenarios {
+  input = """
+    molecule vinyl\tacetylene
+    bonds 1=2 2-3 4#3
+    atoms C C C C
+    bonds 1-5 1-6 2-7 4-8
+    atoms H H H H
+    molecule halide
+    atoms Cl H Br C F
+    bonds 4-1 4-2 4-3 4-5
+
+    """
+
+  stdout = """
+    vinyl\u{fffd}acetylene (line 1)
+      code    HC#CC[H]=C[H]H
+      balls   4 C, 4 H
+      sticks  10, for 5 single bonds and 1 double bond and 1 triple bond
+
+    halide (line 6)
+      code    HC[Br][Cl]F
+      balls   1 C, 1 H, 1 Br, 1 Cl, 1 F
+      sticks  4, for 4 single bonds
+
+    2 molecules, 0 duplicates
+
+    """
+
+  expect run_tool("", input) == CommandResult { stdout }
 }
 
 test "a code that the old reader misreads isn't printed" with scenarios {

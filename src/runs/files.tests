@@ -158,6 +158,17 @@ test "a stray line at the top of a file can't change the molecule before it" wit
     == refusal("b.txt line 2: expected molecule and a name, but found {keyword}")
 }
 
+test "a fill line at the top of a file can't mend the misfit before it" with scenarios {
+  files: [(Str, [u8])] = [
+    ("kit.txt", "ball C count 6 takes 4\nball H count 14 takes 1\nsticks 20\n"),
+    ("a.txt", "molecule methane\ncode C\n"),
+    ("b.txt", "# Week 2\nfill\n"),
+  ]
+
+  expect run_tool("--kit kit.txt a.txt b.txt", files: files)
+    == refusal("b.txt line 2: expected molecule and a name, but found fill")
+}
+
 test "an entry that's cut off isn't finished by the next file" with scenarios {
   expect run_tool("a.txt b.txt", files: [("a.txt", "molecule water\n"), ("b.txt", "code O=O\n")])
     == refusal("a.txt line 1: water: it has no atoms")

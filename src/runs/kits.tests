@@ -25,6 +25,12 @@ test "the kit is read before any of the files" with scenarios {
     == refusal("kit line 1: expected 1 to 9999 sticks")
 }
 
+test "a missing sticks line is reported ahead of a bad file and a missing one" with scenarios {
+  files: [(Str, [u8])] = [("kit.txt", "ball H count 4 takes 1\n"), ("a.txt", "molecule\n")]
+  expect run_tool("--kit kit.txt a.txt missing.txt", files: files)
+    == refusal("kit: it has no sticks line")
+}
+
 test "a second kit is refused, however it's written, before anything is read" with scenarios {
   files: [(Str, [u8])] = [
     ("small.txt", "ball C count 1 takes 4\nball H count 4 takes 1\nsticks 4\n"),
@@ -112,6 +118,12 @@ test "any other mistake is reported alone, even after a misfit" with scenarios {
 test "without a kit, fill is a mistake" with scenarios {
   expect run_tool("", "molecule methane\natoms C\nfill\n")
     == refusal("line 3: fill needs a kit whose H takes 1")
+}
+
+test "with a kit whose H doesn't take 1, fill is a mistake at its own line" with scenarios {
+  kit_text = "ball O count 2 takes 2\nball H count 4 takes 0 2\nsticks 4\n"
+  expect run_tool("--kit kit.txt", "molecule oxygen\nfill\ncode O=O\n", [("kit.txt", kit_text)])
+    == refusal("line 2: fill needs a kit whose H takes 1")
 }
 
 test "a filled entry is a duplicate of the molecule typed in full" with scenarios {
@@ -291,6 +303,52 @@ test "the models share their boxes' parts" with scenarios {
     """
 
   expect run_tool("--kit kit.txt", input) == CommandResult { stdout }
+}
+
+test "a box can be short of sticks alone, and a duplicate adds none to the totals" with scenarios {
+  kit_text = "sticks 1\nball N count 4 takes 3 3\nball O count 2 takes 2\n"
+  input = """
+    molecule nitrogen
+    code N#N
+    molecule oxygen
+    code O=O
+    molecule air
+    atoms N N
+    bonds 2#1
+
+    """
+
+  stdout = """
+    nitrogen (line 1)
+      code    N#N
+      balls   2 N
+      sticks  3, for 1 triple bond
+      boxes   3, as one is short of 2 sticks
+
+    oxygen (line 3)
+      code    O=O
+      balls   2 O
+      sticks  2, for 1 double bond
+      boxes   2, as one is short of 1 stick
+
+    air (line 5)
+      code    N#N
+      balls   2 N
+      sticks  3, for 1 triple bond
+      boxes   3, as one is short of 2 sticks
+
+    3 molecules, 1 duplicate
+      air (line 5) is the same as nitrogen (line 1)
+
+    all models at once
+      balls   2 N, 2 O
+      sticks  5, for 1 double bond and 1 triple bond
+      boxes   5, as one is short of 4 sticks
+
+    """
+
+  expect run_tool("--kit kit.txt", input, [("kit.txt", kit_text)])
+    == CommandResult { exit_code: 1, stdout }
 }
 
 test "with no entries, there are no totals" with scenarios {

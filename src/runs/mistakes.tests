@@ -23,6 +23,19 @@ test "an entry is only checked as a whole once it has ended" with scenarios {
   expect run_tool("a.txt", files: [("a.txt", concat([entry, next_line, "\n"]))]) == refusal(message)
 }
 
+test "an entry that has ended is checked before the next one's lines" with scenarios {
+  files: [(Str, [u8])] = [
+    ("a.txt", "molecule water\ncode HOH\n"),
+    (
+      "b.txt",
+      "\nmolecule oxygen\natoms O O\nbonds 1-2 2-1\nmolecule helium\n# Close it\ratoms He\n",
+    ),
+  ]
+
+  expect run_tool("a.txt b.txt", files: files)
+    == refusal("b.txt line 2: oxygen: the bond between atoms 1 and 2 is given twice")
+}
+
 test "a code that's wrapped before a triple bond is refused" with scenarios {
   input = "molecule ethane\nfill\ncode CC\nmolecule acetonitrile\nfill\ncode CC\n#N\n"
   expect run_tool("--kit kit.txt", input) == refusal("line 7: {wrapped_code}")
@@ -32,6 +45,11 @@ test "a code that's wrapped before a ring's triple bond is refused, without a ki
   ring = "molecule ring\r\ncode C\r\n  #1CCCCCCC1 \r\n"
   expect run_tool("a.txt b.txt", files: [("a.txt", "molecule water\ncode HOH\n"), ("b.txt", ring)])
     == refusal("b.txt line 3: {wrapped_code}")
+}
+
+test "a wrapped code whose first part isn't a code is refused at its code line" with scenarios {
+  expect run_tool("", "molecule ring\ncode C1CC\n#CC1\n")
+    == refusal("line 2: ring 1 is never closed")
 }
 
 test "every other comment stays a comment" with scenarios {
