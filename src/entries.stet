@@ -12,42 +12,38 @@
 //   fill
 import ./fit { can_fill, filled }
 import ./kit { Kit }
-import ./lines { Line, Mistake, each_line }
+import ./lines { Line, Mistake, Source, each_line }
 import ./molecule { Bond, BondKind, Element, Molecule }
 import ./old_module { read_molecule }
+import ./place { Place }
 
-pub data Entry {
-  name: Text,
-  file_name: Text? = none,  // none unless the run has several files
-  line_number: Int,
-  molecule: Molecule,
-}
+// An entry's place is that of its molecule line.
+pub data Entry { name: Text, place: Place, molecule: Molecule }
 
 // An entry whose lines are still being read.
 type Draft {
   name: Text,
-  file_name: Text?,
-  line_number: Int,
+  place: Place,
   atoms: List<Element> = [],
   bonds: List<Bond> = [],
   coded: List<Molecule> = [],  // what its code lines spell
   has_fill: Bool = false,
 }
 
-pub fn parse(input: [u8], kit: Kit? = none, file_name: Str? = none) -> List<Entry> {
+pub fn parse(source: Source, kit: Kit?) -> List<Entry> {
   claim if succeeds {
-    every entry in result { entry.file_name == file_name }
+    every entry in result { entry.place.file_name == source.name }
   }
 
   var entries = List<Entry>(), draft: Draft? = none
-  each_line(input, line => {
-    invariant every entry in entries { entry.file_name == file_name }
-    invariant if draft is some(open) { open.file_name == file_name }
+  each_line(source, line => {
+    invariant every entry in entries { entry.place.file_name == source.name }
+    invariant if draft is some(open) { open.place.file_name == source.name }
 
     if line.keyword == "molecule" {
       if draft is some(previous) { entries.push(previous.finish(kit)) }
       if line.rest.is_empty() { fail line.mistake("the molecule has no name") }
-      draft = Draft { name: line.rest, file_name, line_number: line.number }
+      draft = Draft { name: line.rest, place: line.place }
     } else if edit draft is some(current) {
       current.add_line(line, kit)
     } else {
@@ -101,7 +97,7 @@ fn Draft.finish(self, kit: Kit?) -> Entry {
     molecule = filled(molecule, kit else panic("a fill line is refused without a kit"))
   }
 
-  Entry { name: @name, file_name: @file_name, line_number: @line_number, molecule }
+  Entry { name: @name, place: @place, molecule }
 }
 
 fn Draft.molecule(self) -> Molecule {
@@ -122,7 +118,7 @@ fn Draft.molecule(self) -> Molecule {
 }
 
 fn Draft.mistake(self, reason: Str) -> Mistake {
-  Mistake { line_number: @line_number, reason: "{@name}: {reason}" }
+  Mistake { place: @place, reason: "{@name}: {reason}" }
 }
 
 table entered_sign(kind: BondKind) -> Str {

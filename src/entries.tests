@@ -3,6 +3,8 @@ import ./old_module { OldModule }
 import ./plain_reader { PlainEntry, Refused, plain_entries, plain_kit }
 import ./samples { bonds_of, entry_text, line_breaks, random_molecule, slips_at, student_box }
 
+fn entries_in(bytes: [u8], kit: Kit? = none) -> List<Entry> { parse(Source { bytes }, kit) }
+
 test "entries can have comments, and spread their atoms and bonds over lines" {
   input = """
     # Week 1
@@ -16,29 +18,34 @@ test "entries can have comments, and spread their atoms and bonds over lines" {
     atoms He
     """
 
-  expect parse(input) == [
-    Entry { name: "hydrogen cyanide", line_number: 2, molecule: read_molecule("HC#N") },
-    Entry { name: "helium", line_number: 8, molecule: read_molecule("He") },
+  expect entries_in(input) == [
+    Entry {
+      name: "hydrogen cyanide",
+      place: Place { line_number: 2 },
+      molecule: read_molecule("HC#N"),
+    },
+    Entry { name: "helium", place: Place { line_number: 8 }, molecule: read_molecule("He") },
   ]
 }
 
 test "a file from Windows is read" {
-  expect parse("\u{feff}molecule oxygen\r\natoms O O\r\nbonds 1=2\r\n")
-    == [Entry { name: "oxygen", line_number: 1, molecule: read_molecule("O=O") }]
+  expect entries_in("\u{feff}molecule oxygen\r\natoms O O\r\nbonds 1=2\r\n")
+    == [Entry { name: "oxygen", place: Place { line_number: 1 }, molecule: read_molecule("O=O") }]
 }
 
 test "each entry keeps its file's name" {
-  found = parse("molecule x\ncode HH\nmolecule y\ncode He", file_name: "a.txt")
-  expect found.size == 2 and found.all(entry => entry.file_name == "a.txt")
+  found = parse(Source { bytes: "molecule x\ncode HH\nmolecule y\ncode He", name: "a.txt" }, none)
+  expect found.size == 2 and found.all(entry => entry.place.file_name == "a.txt")
 }
 
 test "any molecule is read as it was entered" (seed: Int) {
   molecule = random_molecule(seed, 15)
-  expect parse(entry_text("x", molecule)) == [Entry { name: "x", line_number: 1, molecule }]
+  expect entries_in(entry_text("x", molecule))
+    == [Entry { name: "x", place: Place { line_number: 1 }, molecule }]
 }
 
 fn mistake_with(input: Str, kit: Kit?) -> Text {
-  _ = parse(input, kit) catch e { return "{e.line_number}: {e.reason}" }
+  _ = entries_in(input, kit) catch e { return "{e.place.line_number}: {e.reason}" }
   "none"
 }
 
@@ -85,7 +92,7 @@ test "however its lines end, a file is read in full or refused" (seed: Int) {
     input.add("{line}{if rng.chance(share) { other_break } else { "\n" }}")
   }
 
-  found = parse(input) catch _ {
+  found = entries_in(input) catch _ {
     expect not other_break.ends_with("\n")
     return
   }
@@ -94,7 +101,7 @@ test "however its lines end, a file is read in full or refused" (seed: Int) {
 }
 
 test "a code stands in for atoms and bonds" {
-  expect parse("molecule x\ncode HC#N") == parse("molecule x\natoms H C N\nbonds 1-2 2#3")
+  expect entries_in("molecule x\ncode HC#N") == entries_in("molecule x\natoms H C N\nbonds 1-2 2#3")
   expect mistake_in("molecule x\ncode C1CC") == "2: ring 1 is never closed"
   expect mistake_in("molecule x\ncode HO H") == "2: expected an atom at character 3"
 }
@@ -106,8 +113,10 @@ fn expect_wraps_refused(code: Str) {
   for at in 0..code.size {
     if code[at] is 'a'..='z' { continue }  // This is inside a symbol.
     (start, rest) = (code[..at], code[at..])
-    expect parse("molecule x\ncode {start}\n{rest}") fails Mistake { .. }
-    expect parse("molecule x\r\n code\t{start} \r\n\t{rest} \r\nfill", kit) fails Mistake { .. }
+    expect entries_in("molecule x\ncode {start}\n{rest}") fails Mistake { .. }
+    expect entries_in("molecule x\r\n code\t{start} \r\n\t{rest} \r\nfill", kit) fails Mistake {
+      ..,
+    }
   }
 }
 
@@ -135,7 +144,7 @@ test "fill can be anywhere in an entry, and fills only that entry" {
     "code C=O\nfill",
   )
 
-  found = parse("molecule x\n{lines}\nmolecule y\ncode C=O", Kit.parse(student_box))
+  found = entries_in("molecule x\n{lines}\nmolecule y\ncode C=O", Kit.parse(student_box))
   expect found.map(entry => entry.molecule.atoms.join(" ")) == ["C O H H", "C O"]
 }
 
@@ -167,8 +176,8 @@ test "a bond is two numbers from 1 up, with one sign between them" {
 }
 
 test "bytes that aren't text are refused" {
-  expect parse(concat(["\nmolecule ", [0xff]])) fails Mistake {
-    line_number: 2,
+  expect entries_in(concat(["\nmolecule ", [0xff]])) fails Mistake {
+    place: Place { line_number: 2, .. },
     reason: "the line isn't UTF-8",
   }
 }
@@ -178,7 +187,7 @@ test "a damaged file is read or refused, and never crashes either reader" (at: u
     copy "# é\nmolecule x\natoms H C N\nbonds 1-2 2#3\nmolecule y\ncode C=1<10>[Cl]CC1C<10>\n".bytes
   index = Int(at) % input.size
   if new_byte is some(byte) { input[index] = byte } else { input.truncate(index) }
-  _ = parse(input) catch e { expect 1 <= e.line_number <= 7 }
+  _ = entries_in(input) catch e { expect 1 <= e.place.line_number <= 7 }
 }
 
 // It has every part of the format, and rings, whose bonds can be lost without leaving a loose atom.
@@ -199,21 +208,21 @@ const catalog = """
 fn expect_plain_reading(input: [u8], kit_text: Str? = none) {
   (kit, second_kit) = (kit_text.map(text => Kit.parse(text)), kit_text.map(text => plain_kit(text)))
   expected = plain_entries(input, second_kit) catch Refused(refused) {
-    _ = parse(input, kit) catch mistake {
-      expect mistake.line_number == refused.line_number
+    _ = entries_in(input, kit) catch mistake {
+      expect mistake.place.line_number == refused.line_number
       return
     }
 
     panic("a mistake on line {refused.line_number} was accepted in: {input.utf8_lossy()}")
   }
 
-  expect parse(input, kit).map(entry => {
-    PlainEntry { name: entry.name, line_number: entry.line_number, molecule: entry.molecule }
+  expect entries_in(input, kit).map(entry => {
+    PlainEntry { name: entry.name, line_number: entry.place.line_number, molecule: entry.molecule }
   }) == expected
 }
 
 test "the catalog that gets damaged is sound" {
-  expect parse(catalog).map(entry => entry.molecule.bonds.size) == [12, 10]
+  expect entries_in(catalog).map(entry => entry.molecule.bonds.size) == [12, 10]
   expect_plain_reading(catalog)
 }
 
@@ -251,7 +260,7 @@ const commented = """
   """
 
 test "after any one slip, a file with comments after its codes is read or refused rightly" {
-  expect parse(commented).size == 5
+  expect entries_in(commented).size == 5
   at = each(0..commented.size)
   for damaged in slips_at(at, commented) { expect_plain_reading(damaged) }
 }

@@ -3,7 +3,7 @@
 //   ball C count 6 takes 4
 //   ball S count 1 takes 2 4 6
 //   sticks 20
-import ./lines { Line, each_line }
+import ./lines { Line, Source, each_line }
 import ./molecule { Element }
 
 pub type Count = Int where 1 <= it <= 9999
@@ -27,7 +27,7 @@ pub fn Ball.new(count: Count, loads: [Load]) -> Ball {
 
 pub fn Kit.parse(input: [u8]) -> Kit {
   var balls = Map<Element, Ball>(), sticks: Count? = none
-  each_line(input, line => {
+  each_line(Source { bytes: input }, line => {
     match line.keyword {
       "ball" => {
         (element, ball) = parse_ball(line)

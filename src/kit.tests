@@ -13,7 +13,7 @@ test "a kit's lines come in any order, and are laid out as entries are" {
 fn mistake_in(input: [u8]) -> Text {
   _ = Kit.parse(input) catch e {
     return match e {
-      Mistake(mistake) => "{mistake.line_number}: {mistake.reason}"
+      Mistake(mistake) => "{mistake.place.line_number}: {mistake.reason}"
       NoSticksLine(_) => "no sticks"
     }
   }

@@ -1,33 +1,41 @@
 // Splits a file into lines that each begin with a keyword, and skips blank lines and comments.
+import ./place { Place }
 
-pub data Line { number: Int, keyword: Str, rest: Str }
-pub data Mistake { line_number: Int, reason: Text }
+// What's in a file, and the name that its lines' places give it.
+pub data Source { bytes: [u8], name: Str? = none }
 
-pub fn Line.mistake(self, reason: Str) -> Mistake { Mistake { line_number: @number, reason } }
+pub data Line { place: read Place, keyword: Str, rest: Str }
+pub data Mistake { place: Place, reason: Text }
+
+Mistake is Shown {
+  fn text(self) -> Text { "{@place}: {@reason}" }
+}
+
+pub fn Line.mistake(self, reason: Str) -> Mistake { Mistake { place: @place, reason } }
 
 // Each line is handled before the next is looked at, so the first mistake is the one that's found.
-pub fn each_line<E>(input: [u8], handle: fn(Line) fails E) {
-  var line_number = 0, last_code_line: Int? = none
-  for bytes in input.split('\n') {
-    line_number += 1
-    text = bytes.utf8() else fail Mistake { line_number, reason: "the line isn't UTF-8" }
+pub fn each_line<E>(source: Source, handle: fn(Line) fails E) {
+  var place = Place { file_name: source.name, line_number: 0 }, last_code_line: Int? = none
+  for bytes in source.bytes.split('\n') {
+    place.line_number += 1
+    text = bytes.utf8() else fail Mistake { place, reason: "the line isn't UTF-8" }
     line = without_leading_marks(text).trim()
     if has_line_break(line) {
-      fail Mistake { line_number, reason: "the line has a line break that isn't LF or CR LF" }
+      fail Mistake { place, reason: "the line has a line break that isn't LF or CR LF" }
     }
 
     // This only arises in entries, since a kit is refused at a code line.
-    if last_code_line == line_number - 1 and may_be_rest_of_code(line) {
+    if last_code_line == place.line_number - 1 and may_be_rest_of_code(line) {
       reason = "this may be the rest of the code above; join the lines, or put a space after #"
-      fail Mistake { line_number, reason }
+      fail Mistake { place, reason }
     }
 
     // Only a whole line can be a comment, since # is also a triple bond.
     if line.is_empty() or line.starts_with("#") { continue }
 
     keyword = line.words().first() else panic("a line that isn't blank has a word")
-    if keyword == "code" { last_code_line = line_number }
-    handle(Line { number: line_number, keyword, rest: line[keyword.size..].trim() })
+    if keyword == "code" { last_code_line = place.line_number }
+    handle(Line { place, keyword, rest: line[keyword.size..].trim() })
   }
 }
 

@@ -10,8 +10,8 @@ import ./duplicates
 import ./entries { Entry }
 import ./fit { fits }
 import ./kit { Kit, NoSticksLine }
-import ./lines { Mistake }
-import ./report { misfit_text, place_text, report }
+import ./lines { Mistake, Source }
+import ./report { misfit_text, report }
 
 // Gives each molecule one code, however its atoms are numbered. Exits with 1 if two are the same.
 data Options {
@@ -34,7 +34,7 @@ fn read_kit(file: cli.File) -> Kit {
   Kit.parse(io.read(file.path())) catch e {
     message = match e {
       io.Error(error) => "kit: {error}"
-      Mistake(mistake) => "kit line {mistake.line_number}: {mistake.reason}"
+      Mistake(mistake) => "kit {mistake}"
       NoSticksLine(_) => "kit: it has no sticks line"
     }
 
@@ -42,18 +42,22 @@ fn read_kit(file: cli.File) -> Kit {
   }
 }
 
-fn read_entries(file: cli.File?, file_name: Str?, kit: Kit?) -> List<Entry> {
+// Reads standard input if there's no file. Places only name the file if it's one of several, since
+// a line's number is otherwise enough.
+fn read_entries(file: cli.File?, is_one_of_several: Bool, kit: Kit?) -> List<Entry> {
   claim if succeeds {
-    every entry in result { entry.file_name == file_name }
+    every entry in result {
+      entry.place.file_name == if is_one_of_several { file?.text() } else { none }
+    }
   }
 
-  input = io.reader_or_stdin(file?.path()).read_all() catch e {
+  bytes = io.reader_or_stdin(file?.path()).read_all() catch e {
     fail Failure { trouble: :bad_input, message: "{e}" }
   }
 
-  entries.parse(input, kit, file_name) catch e {
-    message = "{place_text(file_name, e.line_number)}: {e.reason}"
-    fail Failure { trouble: :bad_input, message }
+  name = if is_one_of_several { file?.text() } else { none }
+  entries.parse(Source { bytes, name }, kit) catch mistake {
+    fail Failure { trouble: :bad_input, message: "{mistake}" }
   }
 }
 
@@ -62,19 +66,23 @@ fn read_entries(file: cli.File?, file_name: Str?, kit: Kit?) -> List<Entry> {
 fn read_all_entries(files: [cli.File], kit: Kit?) -> List<Entry> {
   // Every file is read, in order, and all that's found is kept in that order.
   claim if succeeds { read_entries.calls.size == max(files.size, 1) }
-  claim before read_entries(file, file_name, _) {
-    file == files.get(read_entries.calls.size)
-      and if files.size < 2 { file_name is none } else { file_name == file?.text() }
+  claim before read_entries(file, is_one_of_several, _) {
+    file == files.get(read_entries.calls.size) and is_one_of_several == (files.size >= 2)
   }
 
   claim if succeeds {
     identical(result, read_entries.calls.flat_map(call => call.result else []))
   }
 
-  if files.size < 2 { return read_entries(files.first(), none, kit) }
+  if files.size < 2 {
+    return read_entries(files.first(), is_one_of_several: false, kit: kit)
+  }
 
   var entered = List<Entry>()
-  for file in files { entered.append(read_entries(file, file.text(), kit)) }
+  for file in files {
+    entered.append(read_entries(file, is_one_of_several: true, kit: kit))
+  }
+
   entered
 }
 
@@ -100,8 +108,7 @@ fn card_for(entry: Entry) -> Card {
   claim if succeeds { identical(result.entered, entry.molecule) }
 
   Card(entry.molecule) catch e {
-    place = place_text(entry.file_name, entry.line_number)
-    message = "{place}: the old reader misread the new code {e.code}: {e.reason}"
+    message = "{entry.place}: the old reader misread the new code {e.code}: {e.reason}"
     fail Failure { trouble: :misread, message }
   }
 }

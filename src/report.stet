@@ -67,16 +67,8 @@ fn parts_text(parts: Parts, kit: Kit?) -> Text {
   text
 }
 
-// Says where an entry or a mistake is.
-pub fn place_text(file_name: Str?, line_number: Int) -> Text {
-  name = file_name else return "line {line_number}"
-  "{printf.replace_control_chars(name)} line {line_number}"
-}
-
 // Two entries may have one name, so the place tells them apart.
-fn title(entry: Entry) -> Text {
-  "{printf.replace_control_chars(entry.name)} ({place_text(entry.file_name, entry.line_number)})"
-}
+fn title(entry: Entry) -> Text { "{printf.replace_control_chars(entry.name)} ({entry.place})" }
 
 fn balls_text(parts: Parts) -> Text {
   listed_balls(parts).map(ball => "{ball.value} {ball.key}").join(", ")
@@ -166,8 +158,7 @@ pub fn misfit_text(entry: Entry, misfit: Misfit, kit: Kit) -> Text {
   }
 
   name = printf.replace_control_chars(entry.name)
-  place = place_text(entry.file_name, entry.line_number)
-  "{place}: {name}: atom {misfit.atom + 1} ({element}) {problem}"
+  "{entry.place}: {name}: atom {misfit.atom + 1} ({element}) {problem}"
 }
 
 // Unlike with_noun, this writes no commas.

@@ -52,10 +52,3 @@ test "sticks alone can call for more boxes" {
 test "the numbers on a boxes line have no commas" {
   expect boxes_for("C".repeat(2001)) == "1001, as one is short of 1999 C, 1994 sticks"
 }
-
-test place_text {
-  none, 7                  => "line 7"
-  "week/2.txt", 1234       => "week/2.txt line 1234"
-  `./é "a" \b.txt`, 1      => `./é "a" \b.txt line 1`
-  "a\tb\n\u{1b}[2J.txt", 1 => "a\u{fffd}b\u{fffd}\u{fffd}[2J.txt line 1"
-}
