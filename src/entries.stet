@@ -27,6 +27,7 @@ type Draft {
   atoms: List<Element> = [],
   bonds: List<Bond> = [],
   coded: List<Molecule> = [],  // what its code lines spell
+  last_code_line: Int? = none,
   has_fill: Bool = false,
 }
 
@@ -40,7 +41,9 @@ pub fn parse(source: Source, kit: Kit?) -> List<Entry> {
     invariant every entry in entries { entry.place.file_name == source.name }
     invariant if draft is some(open) { open.place.file_name == source.name }
 
-    if line.keyword == "molecule" {
+    if line.is_comment() {
+      if draft is some(current) { current.refuse_wrapped_code(line) }
+    } else if line.keyword == "molecule" {
       if draft is some(previous) { entries.push(previous.finish(kit)) }
       if line.rest.is_empty() { fail line.mistake("the molecule has no name") }
       draft = Draft { name: line.rest, place: line.place }
@@ -64,7 +67,10 @@ fn Draft.add_line(edit self, line: Line, kit: Kit?) {
       reason = "{word} isn't a bond such as 1-2, 1=2 or 1#2"
       @bonds.push(parse_bond(word) else fail line.mistake(reason))
     }
-    "code" => @coded.push(read_molecule(line.rest) catch e { fail line.mistake(e.reason) })
+    "code" => {
+      @coded.push(read_molecule(line.rest) catch e { fail line.mistake(e.reason) })
+      @last_code_line = line.place.line_number
+    }
     "fill" => {
       if not line.rest.is_empty() { fail line.mistake("expected nothing after fill") }
       if @has_fill { fail line.mistake("fill is given twice") }
@@ -78,6 +84,17 @@ fn Draft.add_line(edit self, line: Line, kit: Kit?) {
       others = if kit is none { "bonds or code" } else { "bonds, code or fill" }
       fail line.mistake("expected molecule, atoms, {others}, but found {line.keyword}")
     }
+  }
+}
+
+// The rest of a code that's wrapped before a triple bond would otherwise pass as a comment. It's
+// one word, and in a code, # is always followed by a symbol or a ring's label.
+fn Draft.refuse_wrapped_code(self, comment: Line) {
+  if @last_code_line == comment.place.line_number - 1
+      and comment.keyword.bytes is ['#', 'A'..='Z' | '1'..='9' | '<', ..]
+      and comment.rest.is_empty() {
+    reason = "this may be the rest of the code above; join the lines, or put a space after #"
+    fail comment.mistake(reason)
   }
 }
 

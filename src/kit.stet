@@ -28,6 +28,8 @@ pub fn Ball.new(count: Count, loads: [Load]) -> Ball {
 pub fn Kit.parse(input: [u8]) -> Kit {
   var balls = Map<Element, Ball>(), sticks: Count? = none
   each_line(Source { bytes: input }, line => {
+    if line.is_comment() { return }
+
     match line.keyword {
       "ball" => {
         (element, ball) = parse_ball(line)

@@ -1,4 +1,4 @@
-// Splits a file into lines that each begin with a keyword, and skips blank lines and comments.
+// Splits a file into lines that each begin with a keyword, and skips the blank ones.
 import ./place { Place }
 
 // What's in a file, and the name that its lines' places give it.
@@ -11,11 +11,14 @@ Mistake is Shown {
   fn text(self) -> Text { "{@place}: {@reason}" }
 }
 
+// Only a whole line can be a comment, since # is also a triple bond. Its keyword is its first word.
+pub fn Line.is_comment(self) -> Bool { @keyword.starts_with("#") }
+
 pub fn Line.mistake(self, reason: Str) -> Mistake { Mistake { place: @place, reason } }
 
 // Each line is handled before the next is looked at, so the first mistake is the one that's found.
 pub fn each_line<E>(source: Source, handle: fn(Line) fails E) {
-  var place = Place { file_name: source.name, line_number: 0 }, last_code_line: Int? = none
+  var place = Place { file_name: source.name, line_number: 0 }
   for bytes in source.bytes.split('\n') {
     place.line_number += 1
     text = bytes.utf8() else fail Mistake { place, reason: "the line isn't UTF-8" }
@@ -24,17 +27,9 @@ pub fn each_line<E>(source: Source, handle: fn(Line) fails E) {
       fail Mistake { place, reason: "the line has a line break that isn't LF or CR LF" }
     }
 
-    // This only arises in entries, since a kit is refused at a code line.
-    if last_code_line == place.line_number - 1 and may_be_rest_of_code(line) {
-      reason = "this may be the rest of the code above; join the lines, or put a space after #"
-      fail Mistake { place, reason }
-    }
-
-    // Only a whole line can be a comment, since # is also a triple bond.
-    if line.is_empty() or line.starts_with("#") { continue }
+    if line.is_empty() { continue }
 
     keyword = line.words().first() else panic("a line that isn't blank has a word")
-    if keyword == "code" { last_code_line = place.line_number }
     handle(Line { place, keyword, rest: line[keyword.size..].trim() })
   }
 }
@@ -44,12 +39,6 @@ fn without_leading_marks(line: Str) -> Str {
   var rest = line
   while rest.strip_prefix("\u{feff}") is some(shorter) { rest = shorter }
   rest
-}
-
-// The rest of a code that's wrapped before a triple bond would otherwise pass as a comment. In a
-// code, # is always followed by a symbol or a ring's label.
-fn may_be_rest_of_code(line: Str) -> Bool {
-  line.bytes is ['#', 'A'..='Z' | '1'..='9' | '<', ..] and line.words().count() == 1
 }
 
 // Editors disagree on whether these end a line, so there's no telling if what follows one belongs
