@@ -13,8 +13,8 @@ pub fn originals(cards: [Card]) -> List<Size> {
 
   // Whatever the codes say, a duplicate and its original can be renumbered into one molecule.
   claim every at, first in result {
-    is_renumbering(cards[first].entered, cards[first].recovered, cards[first].sources)
-      and is_renumbering(cards[at].entered, cards[first].recovered, cards[at].sources)
+    is_renumbering(cards[first].molecule, cards[first].recovered, cards[first].sources)
+      and is_renumbering(cards[at].molecule, cards[first].recovered, cards[at].sources)
   }
 
   var first_by_code = Map<Text, Size>(), firsts = List<Size>()

@@ -78,20 +78,20 @@ fn read_all_entries(files: [cli.File], kit: Kit?) -> List<Entry> {
     return read_entries(files.first(), is_one_of_several: false, kit: kit)
   }
 
-  var entered = List<Entry>()
+  var entries = List<Entry>()
   for file in files {
-    entered.append(read_entries(file, is_one_of_several: true, kit: kit))
+    entries.append(read_entries(file, is_one_of_several: true, kit: kit))
   }
 
-  entered
+  entries
 }
 
-fn check_fit(entered: [Entry], kit: Kit) {
-  claim succeeds == every entry in entered { fits(entry.molecule, kit) }
+fn check_fit(entries: [Entry], kit: Kit) {
+  claim succeeds == every entry in entries { fits(entry.molecule, kit) }
 
   var has_misfits = false
-  for at, entry in entered {
-    invariant has_misfits == not every done in entered[..at] { fits(done.molecule, kit) }
+  for at, entry in entries {
+    invariant has_misfits == not every done in entries[..at] { fits(done.molecule, kit) }
 
     misfits = fit.misfits(entry.molecule, kit)
     if not misfits.is_empty() { has_misfits = true }
@@ -105,7 +105,7 @@ fn check_fit(entered: [Entry], kit: Kit) {
 }
 
 fn card_for(entry: Entry) -> Card {
-  claim if succeeds { identical(result.entered, entry.molecule) }
+  claim if succeeds { identical(result.molecule, entry.molecule) }
 
   Card(entry.molecule) catch e {
     message = "{entry.place}: the old reader misread the new code {e.code}: {e.reason}"
@@ -119,11 +119,11 @@ fn run(options: Options) -> Bool {
   claim before report(_, _, _, used) { (used is none) == (options.kit is none) }
 
   kit = options.kit.map(file => read_kit(file))
-  entered = read_all_entries(options.files, kit)
-  if kit is some(box) { check_fit(entered, box) }
-  cards = entered.map(entry => card_for(entry))
+  entries = read_all_entries(options.files, kit)
+  if kit is some(box) { check_fit(entries, box) }
+  cards = entries.map(entry => card_for(entry))
   originals = duplicates.originals(cards)
-  io.write_stdout(report(entered, cards, originals, kit)) catch e {
+  io.write_stdout(report(entries, cards, originals, kit)) catch e {
     fail Failure { trouble: :lost_output, message: "the output is incomplete: {e}" }
   }
 

@@ -14,7 +14,7 @@ pub fn report(entries: [Entry], cards: [Card], originals: [Size], kit: Kit?) -> 
 
   // With a kit, there are no cards unless every atom fits.
   proved require if kit is some(box) {
-    every card in cards { fits(card.entered, box) }
+    every card in cards { fits(card.molecule, box) }
   }
 
   var text = "", duplicates = List<Text>()
@@ -39,7 +39,7 @@ pub fn report(entries: [Entry], cards: [Card], originals: [Size], kit: Kit?) -> 
 spec fn models_before(end: Int, cards: [Card], originals: [Size]) -> [Molecule] {
   card = cards.get(end - 1) else return []
   earlier = models_before(end - 1, cards, originals)
-  if originals.get(end - 1) == end - 1 { earlier + [card.entered] } else { earlier }
+  if originals.get(end - 1) == end - 1 { earlier + [card.molecule] } else { earlier }
 }
 
 // The parts for one model of each different molecule.
@@ -51,14 +51,14 @@ fn pooled_parts(cards: [Card], originals: [Size]) -> Parts {
   for at, card in cards {
     invariant parts.are_for(models_before(at, cards, originals))
 
-    if originals[at] == at { parts.add(card.entered) }
+    if originals[at] == at { parts.add(card.molecule) }
   }
 
   parts
 }
 
 fn card_text(entry: Entry, card: Card, kit: Kit?) -> Text {
-  "{title(entry)}\n  code    {card.code}\n{parts_text(Parts.of(card.entered), kit)}"
+  "{title(entry)}\n  code    {card.code}\n{parts_text(Parts.of(card.molecule), kit)}"
 }
 
 fn parts_text(parts: Parts, kit: Kit?) -> Text {
