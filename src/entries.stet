@@ -28,7 +28,7 @@ type Draft {
   bonds: List<Bond> = [],
   coded: List<Molecule> = [],  // what its code lines spell
   last_code_line: Int? = none,
-  has_fill: Bool = false,
+  fill_from: read Kit? = none,  // the kit, if it has a fill line
 }
 
 pub fn parse(source: Source, kit: Kit?) -> List<Entry> {
@@ -44,7 +44,7 @@ pub fn parse(source: Source, kit: Kit?) -> List<Entry> {
     if line.is_comment() {
       if draft is some(current) { current.refuse_wrapped_code(line) }
     } else if line.keyword == "molecule" {
-      if draft is some(previous) { entries.push(previous.finish(kit)) }
+      if draft is some(previous) { entries.push(previous.finish()) }
       if line.rest.is_empty() { fail line.mistake("the molecule has no name") }
       draft = Draft { name: line.rest, place: line.place }
     } else if edit draft is some(current) {
@@ -54,11 +54,22 @@ pub fn parse(source: Source, kit: Kit?) -> List<Entry> {
     }
   })
 
-  if draft is some(last) { entries.push(last.finish(kit)) }
+  if draft is some(last) { entries.push(last.finish()) }
   entries
 }
 
 fn Draft.add_line(edit self, line: Line, kit: Kit?) {
+  from kit
+
+  // Only a fill line asks for filling, and it's always from the kit that was given.
+  claim if succeeds {
+    if line.keyword == "fill" {
+      kit is some(box) and @fill_from is some(kept) and identical(kept, box)
+    } else {
+      identical(@fill_from, old @fill_from)
+    }
+  }
+
   match line.keyword {
     "atoms" => for word in line.rest.words() {
       @atoms.push(Element.of(word) else fail line.mistake("{word} isn't a symbol such as C or Cl"))
@@ -73,12 +84,12 @@ fn Draft.add_line(edit self, line: Line, kit: Kit?) {
     }
     "fill" => {
       if not line.rest.is_empty() { fail line.mistake("expected nothing after fill") }
-      if @has_fill { fail line.mistake("fill is given twice") }
+      if @fill_from is not none { fail line.mistake("fill is given twice") }
       if kit is not some(box) or not can_fill(box) {
         fail line.mistake("fill needs a kit whose H takes 1")
       }
 
-      @has_fill = true
+      @fill_from = kit
     }
     else => {
       others = if kit is none { "bonds or code" } else { "bonds, code or fill" }
@@ -98,22 +109,19 @@ fn Draft.refuse_wrapped_code(self, comment: Line) {
   }
 }
 
-fn Draft.finish(self, kit: Kit?) -> Entry {
+fn Draft.finish(self) -> Entry {
   // The molecule is filled if the entry asks for that, and is otherwise just as it was entered.
   claim if succeeds {
     @molecule() returns entered
-      and if @has_fill {
-        kit is some(box) and identical(result.molecule, filled(entered, box))
+      and if @fill_from is some(kit) {
+        identical(result.molecule, filled(entered, kit))
       } else {
         identical(result.molecule, entered)
       }
   }
 
   var molecule = @molecule()
-  if @has_fill {
-    molecule = filled(molecule, kit else panic("a fill line is refused without a kit"))
-  }
-
+  if @fill_from is some(kit) { molecule = filled(molecule, kit) }
   Entry { name: @name, place: @place, molecule }
 }
 
