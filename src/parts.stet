@@ -1,4 +1,5 @@
 // Counts the balls and sticks that some models need.
+import ./card { Card }
 import ./molecule { BondKind, Element, Molecule }
 
 pub type Parts {
@@ -10,20 +11,37 @@ pub type Parts {
 pub fn Parts.new() -> Parts { Parts {} }
 
 pub fn Parts.of(molecule: Molecule) -> Parts {
-  // There's one ball for each atom, and no element is listed that the molecule doesn't have.
-  claim every element in molecule.atoms { result.balls.has(element) }
-  claim every element, count in result.balls {
-    count > 0 and count == molecule.atoms.count(atom => atom == element)
-  }
+  claim result.are_for([molecule])
 
-  claim every kind: BondKind { result.bond_count(kind) == bonds_of_kind(molecule, kind) }
-
-  // No bond is left without a stick.
+  // No bond is left without a stick. This would still catch a slip in how are_for counts bonds.
   claim result.sticks() >= molecule.bonds.size
 
   var parts = Parts()
   parts.add(molecule)
   parts
+}
+
+// The parts for one model of each different molecule. For each card, `originals` has the first
+// card with the same molecule.
+pub fn Parts.pooled(cards: [Card], originals: [Size]) -> Parts {
+  require cards.size == originals.size
+  claim result.are_for(models_before(cards.size, cards, originals))
+
+  var parts = Parts()
+  for at, card in cards {
+    invariant parts.are_for(models_before(at, cards, originals))
+
+    if originals[at] == at { parts.add(card.molecule) }
+  }
+
+  parts
+}
+
+// The molecules on the first `end` cards, leaving out the duplicates.
+spec fn models_before(end: Int, cards: [Card], originals: [Size]) -> [Molecule] {
+  card = cards.get(end - 1) else return []
+  earlier = models_before(end - 1, cards, originals)
+  if originals.get(end - 1) == end - 1 { earlier + [card.molecule] } else { earlier }
 }
 
 spec fn bonds_of_kind(molecule: Molecule, kind: BondKind) -> Int {

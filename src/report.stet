@@ -5,7 +5,7 @@ import ./card { Card }
 import ./entries { Entry }
 import ./fit { Misfit, fits }
 import ./kit { Kit }
-import ./molecule { BondKind, Element, Molecule }
+import ./molecule { BondKind, Element }
 import ./parts { Parts }
 
 // For each entry, `cards` has its card, and `originals` the first entry with the same molecule.
@@ -29,32 +29,10 @@ pub fn report(entries: [Entry], cards: [Card], originals: [Size], kit: Kit?) -> 
   duplicate_count = duplicates.size.with_noun("duplicate", "duplicates")
   text.add("{molecule_count}, {duplicate_count}\n{duplicates.join("")}")
   if kit is not none and not cards.is_empty() {
-    text.add("\nall models at once\n{parts_text(pooled_parts(cards, originals), kit)}")
+    text.add("\nall models at once\n{parts_text(Parts.pooled(cards, originals), kit)}")
   }
 
   text
-}
-
-// The molecules on the first `end` cards, leaving out the duplicates.
-spec fn models_before(end: Int, cards: [Card], originals: [Size]) -> [Molecule] {
-  card = cards.get(end - 1) else return []
-  earlier = models_before(end - 1, cards, originals)
-  if originals.get(end - 1) == end - 1 { earlier + [card.molecule] } else { earlier }
-}
-
-// The parts for one model of each different molecule.
-fn pooled_parts(cards: [Card], originals: [Size]) -> Parts {
-  require cards.size == originals.size
-  claim result.are_for(models_before(cards.size, cards, originals))
-
-  var parts = Parts()
-  for at, card in cards {
-    invariant parts.are_for(models_before(at, cards, originals))
-
-    if originals[at] == at { parts.add(card.molecule) }
-  }
-
-  parts
 }
 
 fn card_text(entry: Entry, card: Card, kit: Kit?) -> Text {
