@@ -7,11 +7,12 @@ Catalogs keep codes, so a fingerprint that differs is a bug in the program: neve
 
 import hashlib
 import itertools
-import os
 import random
-import re
-import subprocess
 import sys
+
+sys.dont_write_bytecode = True
+
+from helpers import codes_in, run_program
 
 
 def entry(atoms, signs):
@@ -125,10 +126,8 @@ FINGERPRINTS = {
 
 def fingerprint(family):
     entries = list(family())
-    run = subprocess.run(
-        [os.environ["PROGRAM"]], input="".join(entries), capture_output=True, text=True
-    )
-    codes = re.findall(r"^  code +(\S+)$", run.stdout, re.MULTILINE)
+    run = run_program(text="".join(entries))
+    codes = codes_in(run.stdout)
     assert len(codes) == len(entries), run.stderr
     return hashlib.sha256("\n".join(codes).encode()).hexdigest()[:32]
 

@@ -4,32 +4,19 @@
 Each molecule is entered twice, with its atoms shuffled.
 """
 
-import collections
 import itertools
-import os
 import pathlib
 import random
 import re
-import subprocess
 import sys
 
 sys.dont_write_bytecode = True
 sys.path.insert(0, str(pathlib.Path(__file__).resolve().parent.parent / "legacy"))
 
 import kit_codes
+from helpers import codes_in, hydrocarbon, random_hydrocarbon, run_program, shuffled_entry
 
 rng = random.Random(1)
-
-
-def hydrocarbon(size, pairs):
-    """Joins carbons by single bonds, and gives each enough hydrogens to have four."""
-    atoms, bonds = ["C"] * size, [(first, second, 1) for first, second in pairs]
-    bond_counts = collections.Counter(itertools.chain(*pairs))
-    for carbon in range(size):
-        for _ in range(4 - bond_counts[carbon]):
-            bonds.append((carbon, len(atoms), 1))
-            atoms.append("H")
-    return atoms, bonds
 
 
 def buckyball():
@@ -51,26 +38,12 @@ def buckyball():
     return ["C"] * 60, bonds
 
 
-def random_hydrocarbon(size):
-    pairs = {(rng.randrange(max(carbon - 2, 0), carbon), carbon) for carbon in range(1, size)}
-    pairs |= {tuple(sorted(rng.sample(range(size), 2))) for _ in range(rng.randrange(4))}
-    return hydrocarbon(size, sorted(pairs))
-
-
-def shuffled_entry(atoms, bonds):
-    order = rng.sample(range(len(atoms)), len(atoms))
-    numbers = {atom: number for number, atom in enumerate(order, 1)}
-    words = [f"{numbers[first]}{'-=#'[kind - 1]}{numbers[second]}" for first, second, kind in bonds]
-    rng.shuffle(words)
-    return f"molecule m\natoms {' '.join(atoms[atom] for atom in order)}\nbonds {' '.join(words)}\n"
-
-
 def check(molecules):
-    text = "".join(shuffled_entry(*molecule) for molecule in molecules + molecules)
-    run = subprocess.run([os.environ["PROGRAM"]], input=text, capture_output=True, text=True)
+    text = "".join(shuffled_entry(rng, *molecule) for molecule in molecules + molecules)
+    run = run_program(text=text)
     assert (run.returncode, run.stderr) == (1, ""), run.stderr
 
-    codes = re.findall(r"^  code +(\S+)$", run.stdout, re.MULTILINE)
+    codes = codes_in(run.stdout)
     assert len(codes) == 2 * len(molecules)
     assert codes[: len(molecules)] == codes[len(molecules) :]
     summary = re.search(r"^([\d,]+) molecules, ([\d,]+) duplicates?$", run.stdout, re.MULTILINE)
@@ -80,14 +53,13 @@ def check(molecules):
         assert sorted(read_atoms) == sorted(atoms) and len(read_bonds) == len(bonds)
 
 
-if __name__ == "__main__":
-    check([random_hydrocarbon(rng.randint(2, 25)) for _ in range(5000)])
-    check(
-        [
-            buckyball(),
-            hydrocarbon(1000, [(carbon - 1, carbon) for carbon in range(1, 1000)]),
-            hydrocarbon(300, [(carbon, (carbon + 1) % 300) for carbon in range(300)]),
-            hydrocarbon(1093, [((carbon - 1) // 3, carbon) for carbon in range(1, 1093)]),
-            kit_codes.read("C[H][C1[H]C[H][H]C[H][H]C[H][H]C[H][H]C1[H]H]" * 30),
-        ]
-    )
+check([random_hydrocarbon(rng, rng.randint(2, 25)) for _ in range(5000)])
+check(
+    [
+        buckyball(),
+        hydrocarbon(1000, [(carbon - 1, carbon) for carbon in range(1, 1000)]),
+        hydrocarbon(300, [(carbon, (carbon + 1) % 300) for carbon in range(300)]),
+        hydrocarbon(1093, [((carbon - 1) // 3, carbon) for carbon in range(1, 1093)]),
+        kit_codes.read("C[H][C1[H]C[H][H]C[H][H]C[H][H]C[H][H]C1[H]H]" * 30),
+    ]
+)

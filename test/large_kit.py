@@ -1,22 +1,17 @@
 #!/usr/bin/env python3
 """Runs the built program with a kit, on many entries to fill and on very many misfits."""
 
-import os
 import pathlib
-import re
-import subprocess
+import random
 import sys
 
 sys.dont_write_bytecode = True
 
-from large import hydrocarbon, rng, shuffled_entry
+from helpers import codes_in, hydrocarbon, run_program, shuffled_entry
+
+rng = random.Random(1)
 
 pathlib.Path("kit").write_text("ball C count 6 takes 4\nball H count 14 takes 1\nsticks 20\n")
-
-
-def run(text):
-    command = [os.environ["PROGRAM"], "--kit", "kit"]
-    return subprocess.run(command, input=text, capture_output=True, text=True)
 
 
 def skeleton(size):
@@ -26,15 +21,16 @@ def skeleton(size):
 
 
 def bare_entry(size, pairs):
-    return shuffled_entry(["C"] * size, [(first, second, 1) for first, second in pairs])
+    return shuffled_entry(rng, ["C"] * size, [(first, second, 1) for first, second in pairs])
 
 
 def check_filling(skeletons):
-    typed = "".join(shuffled_entry(*hydrocarbon(*each)) for each in skeletons)
-    result = run(typed + "".join(bare_entry(*each) + "fill\n" for each in skeletons))
+    typed = "".join(shuffled_entry(rng, *hydrocarbon(*each)) for each in skeletons)
+    bare = "".join(bare_entry(*each) + "fill\n" for each in skeletons)
+    result = run_program(["--kit", "kit"], typed + bare)
     assert (result.returncode, result.stderr) == (1, ""), result.stderr
 
-    codes = re.findall(r"^  code +(\S+)$", result.stdout, re.MULTILINE)
+    codes = codes_in(result.stdout)
     assert len(codes) == 2 * len(skeletons)
     assert codes[: len(skeletons)] == codes[len(skeletons) :]
 
@@ -50,7 +46,7 @@ def check_filling(skeletons):
 
 
 def check_misfits(entry_count):
-    result = run("molecule ring\ncode C1CCCCCCCCC1\n" * entry_count)
+    result = run_program(["--kit", "kit"], "molecule ring\ncode C1CCCCCCCCC1\n" * entry_count)
     assert (result.returncode, result.stdout) == (2, "")
     assert result.stderr.splitlines() == [
         f"molcode: line {2 * entry + 1}: ring: atom {atom} (C) has 2 sticks, but takes 4"

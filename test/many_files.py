@@ -3,20 +3,17 @@
 
 import os
 import pathlib
+import random
 import re
-import subprocess
 import sys
 
 sys.dont_write_bytecode = True
 
-from large import random_hydrocarbon, rng, shuffled_entry
+from helpers import random_hydrocarbon, run_program, shuffled_entry
 
 WATER = "molecule water\ncode HOH\n"
 
-
-def run(names, text=""):
-    command = [os.environ["PROGRAM"], *names]
-    return subprocess.run(command, input=text, capture_output=True, encoding="utf-8")
+rng = random.Random(1)
 
 
 def check_against_joining(file_count):
@@ -24,14 +21,14 @@ def check_against_joining(file_count):
     names, joined, places = [], [], []
     for number in range(file_count):
         name = f"lesson{number}.txt"
-        molecules = [random_hydrocarbon(rng.randint(2, 12)) for _ in range(rng.randrange(4))]
-        text = "".join("\n" * rng.randrange(3) + shuffled_entry(*each) for each in molecules)
+        molecules = [random_hydrocarbon(rng, rng.randint(2, 12)) for _ in range(rng.randrange(4))]
+        text = "".join("\n" * rng.randrange(3) + shuffled_entry(rng, *each) for each in molecules)
         pathlib.Path(name).write_text(text)
         names.append(name)
         joined.append(text)
         places += [f"({name} line {line + 1})" for line in range(text.count("\n"))]
 
-    apart, together = run(names), run([], "".join(joined))
+    apart, together = run_program(names), run_program(text="".join(joined))
     assert (apart.returncode, apart.stderr) == (together.returncode, together.stderr) == (1, "")
     traced = re.sub(r"\(line (\d+)\)", lambda found: places[int(found[1]) - 1], together.stdout)
     assert apart.stdout == traced
@@ -41,14 +38,14 @@ def check_odd_files():
     not_utf8 = os.fsdecode(b"\xff.txt")
     pathlib.Path(not_utf8).write_text(WATER)
     pathlib.Path("link.txt").symlink_to(not_utf8)
-    result = run([not_utf8, "/dev/stdin", "link.txt"], WATER)
+    result = run_program([not_utf8, "/dev/stdin", "link.txt"], WATER)
     assert (result.returncode, result.stderr) == (1, ""), result.stderr
     assert result.stdout.endswith(
         "  water (/dev/stdin line 1) is the same as water (\ufffd.txt line 1)\n"
         "  water (link.txt line 1) is the same as water (\ufffd.txt line 1)\n"
     ), result.stdout
 
-    result = run(["link.txt", "."])
+    result = run_program(["link.txt", "."])
     assert (result.returncode, result.stdout) == (2, "")
     assert result.stderr == 'molcode: ".": it\'s a folder\n', result.stderr
 
