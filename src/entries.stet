@@ -102,8 +102,8 @@ fn Draft.add_line(edit self, line: Line, kit: Kit?) {
 // one word, and in a code, # is always followed by a symbol or a ring's label.
 fn Draft.refuse_wrapped_code(self, comment: Line) {
   if @last_code_line == comment.place.line_number - 1
-      and comment.keyword.bytes is ['#', 'A'..='Z' | '1'..='9' | '<', ..]
-      and comment.rest.is_empty() {
+      and comment.rest.bytes is ['A'..='Z' | '1'..='9' | '<', ..]
+      and comment.rest.words().count() == 1 {
     reason = "this may be the rest of the code above; join the lines, or put a space after #"
     fail comment.mistake(reason)
   }

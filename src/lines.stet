@@ -11,8 +11,8 @@ Mistake is Shown {
   fn text(self) -> Text { "{@place}: {@reason}" }
 }
 
-// Only a whole line can be a comment, since # is also a triple bond. Its keyword is its first word.
-pub fn Line.is_comment(self) -> Bool { @keyword.starts_with("#") }
+// A comment's keyword is #, and its rest is all that follows, even a blank.
+pub fn Line.is_comment(self) -> Bool { @keyword == "#" }
 
 pub fn Line.mistake(self, reason: Str) -> Mistake { Mistake { place: @place, reason } }
 
@@ -27,10 +27,12 @@ pub fn each_line<E>(source: Source, handle: fn(Line) fails E) {
       fail Mistake { place, reason: "the line has a line break that isn't LF or CR LF" }
     }
 
-    if line.is_empty() { continue }
-
-    keyword = line.words().first() else panic("a line that isn't blank has a word")
-    handle(Line { place, keyword, rest: line[keyword.size..].trim() })
+    // Only a whole line can be a comment, since # is also a triple bond.
+    if line.strip_prefix("#") is some(rest) {
+      handle(Line { place, keyword: "#", rest })
+    } else if line.words().first() is some(keyword) {
+      handle(Line { place, keyword, rest: line[keyword.size..].trim() })
+    }
   }
 }
 
