@@ -18,7 +18,6 @@
 ### Entries
 - A symbol is a capital and any small letters. It needn't be a real element's, so R and X work.
 - An entry may have several `atoms` and `bonds` lines, in any order. Its atoms are numbered straight through.
-- A bond that's given twice is a mistake, and not a double bond.
 - Names play no part in finding duplicates, and may repeat.
 - A mistake that's about a whole molecule is reported at its `molecule` line, and a wrong `fill` line at its own.
 - If the first part of a wrapped code isn't a code by itself, as with `code C1CC` and then `#CC1`, that's the mistake that's reported, at the `code` line.
@@ -26,11 +25,10 @@
 ### Lines
 - A line ends with LF or CR LF, or at the end of its file. Any other line break inside a line is a mistake, even in a comment or a name. Those are a lone CR, a vertical tab, a form feed, U+0085, U+2028 and U+2029.
 - A byte order mark that comes after anything else in its line, even a blank, is an ordinary character. It's allowed in a name or a comment, and is a mistake anywhere else.
-- Only a whole line can be a comment, since `#` is also a triple bond.
 
 ### Kits
 - Without a kit, an atom may have any symbol and any number of bonds. With one, only the kit's rules are checked, and no other chemistry.
-- A kit may repeat a number after `takes`, and may have no balls. Its count of sticks runs from 1 to 9999, like a ball's.
+- A kit may repeat a number after `takes`, and may have no balls.
 - A symbol or a `sticks` line that a kit gives twice is reported at the second line.
 - Filling treats an entered hydrogen like any other atom, so a lone H becomes HH. An atom that isn't in the kit gains nothing.
 - A misfit's sticks are counted as entered, since an atom that gains hydrogens always fits.
@@ -38,5 +36,5 @@
 ### What's printed
 - Balls are listed with carbon first, then hydrogen, and then the rest in alphabetical order.
 - On a `sticks` line, the numbers of bonds have commas from 1,000 up, and the number of sticks doesn't.
-- Any two file arguments are enough for lines to be given with their file's name, even if they're the same file or one is empty. The kit doesn't count, and its mistakes never give its name before the line.
+- The kit doesn't count toward the two files that make lines come with a file's name, and its mistakes never give its name before the line.
 - On a card, a duplicate or a misfit, a tab or another control character in a molecule's name is printed as U+FFFD. In a file's name it's printed that way before every line number, and so is a byte that isn't UTF-8. The message for a file that can't be read escapes them instead.
